@@ -1,0 +1,54 @@
+import ./bell { bells, named }
+import ./chord { chord_of }
+
+// The same idea with no tables, steps or rounding: a curve in semitones, and a fine integral.
+fn model_height(bell: Bell, pitch: F64) -> F64 {
+  var total = 0.0
+  for (ratio, strength) in [
+    (1.0, 100.0), (2.0, 42.0), (3.0, 80.0), (4.0, 16.0), (5.04, 24.0), (6.0, 18.0),
+  ] {
+    distance = (pitch - F64(bell.pitch) - 12.0 * ratio.log2()) / 1.5
+    if distance.abs() < 1.0 { total += strength * (1.0 - distance * distance).powi(2) }
+  }
+
+  total
+}
+
+fn model_overlap(bell: Bell, rest: [Bell]) -> F64 {
+  var whole = 0.0, covered = 0.0
+  for tenth in -20..340 {
+    pitch = F64(bell.pitch) + F64(tenth) / 10.0
+    var cover = 0.0
+    for other in rest { cover += model_height(other, pitch) }
+    whole += model_height(bell, pitch)
+    covered += min(model_height(bell, pitch), cover)
+  }
+
+  100.0 * covered / whole
+}
+
+test "the overlap agrees with a plain model, but for rounding" (bell: Bell, others: List<Bell>) {
+  rest = others[..min(others.size, 6)]
+  expect F64(overlap(bell, rest)).is_near(model_overlap(bell, rest) - 0.5, 1.5)
+}
+
+test "nothing covers for a bell that rings alone, and its twin covers it all" (bell: Bell) {
+  expect overlap(bell, []) == 0
+  expect overlap(bell, [bell]) == 100
+}
+
+test "another bell never uncovers anything" (bell: Bell, first: Bell, second: Bell) {
+  expect overlap(bell, [first, second]) >= overlap(bell, [first])
+}
+
+test "a bell hides in the twelfth of one far below it" {
+  // G5's note lies under C4's twelfth (80), and its octave under C4's shimmer (18), out of 280.
+  expect overlap(named("G5"), bells("C4")) == 35
+  expect overlap(named("A5"), bells("C4")) == 2
+}
+
+test "the ranking puts an inner bell above the outer ones that cover for it" {
+  ranked = ranking(chord_of("C4 G5 B6"))
+  expect ranked.map(omission => "{omission.bell.name()} {omission.overlap}")
+    == ["G5 43", "C4 35", "B6 8"]
+}
