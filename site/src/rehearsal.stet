@@ -1,0 +1,75 @@
+// A whole game: eight rounds, which get harder after a right answer and easier after a wrong one.
+import ./bell { Bell }
+import ./composer { compose }
+import ./level { Level }
+import ./overlap { Percent }
+import ./round { Round }
+
+pub const round_count = 8
+
+pub data Answer { round: Round, guess: Bell }
+
+pub fn Answer.is_right(self) -> Bool { @guess == @round.missing }
+
+// The better a bell was hidden, the more it's worth to find it.
+pub fn Answer.points(self) -> Percent {
+  if @is_right() { @round.overlap() } else { 0 }
+}
+
+pub fn Answer.next_level(self) -> Level {
+  claim Int(result)
+    == (Int(@round.level) + (if @guess == @round.missing { 1 } else { -1 })).clamp(0, 4)
+
+  if @is_right() { @round.level.harder() } else { @round.level.easier() }
+}
+
+// `round` is the one that's being played, and `number` counts it from 1.
+pub type Rehearsal {
+  pub readonly round: Round,
+  pub readonly number: Int,
+  pub readonly answers: List<Answer>,
+}
+  claim 1 <= @number <= round_count
+  claim @answers.size == @number - 1 or @answers.size == @number
+
+pub fn Rehearsal.new(level: Level, seed: Int) -> Rehearsal {
+  Rehearsal { round: compose(level, seed), number: 1, answers: [] }
+}
+
+// The answer to the current round, once it's been given.
+pub fn Rehearsal.answer(self) -> Answer? { @answers.get(@number - 1) }
+
+pub fn Rehearsal.is_over(self) -> Bool { @answers.size == round_count }
+
+pub fn Rehearsal.score(self) -> Int { @answers.sum(answer => answer.points()) }
+
+pub fn Rehearsal.found_count(self) -> Size { @answers.count(answer => answer.is_right()) }
+
+// A round takes one guess, which has to be one of its bells. Any other is ignored.
+pub fn Rehearsal.guess(edit self, bell: Bell) {
+  spec counts = old @answers.size < old @number and (old @round).chord.bells.has(bell)
+  claim @round == old @round and @number == old @number
+  claim if counts {
+    @answers == old @answers + [Answer { round: @round, guess: bell }]
+  }
+
+  claim if not counts { @answers == old @answers }
+
+  if @answer() is none and @round.chord.bells.has(bell) {
+    @answers.push(Answer { round: @round, guess: bell })
+  }
+}
+
+// Does nothing until the round is answered, or after the last one.
+pub fn Rehearsal.move_on(edit self, seed: Int) {
+  spec moves = old @answers.size == old @number and old @number < round_count
+  claim @answers == old @answers
+  claim if moves { @number == old @number + 1 }
+  claim if moves { @round.level == @answers[@answers.size - 1].next_level() }
+  claim if not moves { identical(self, old self) }
+
+  answer = @answer() else return
+  if @is_over() { return }
+  @round = compose(answer.next_level(), seed)
+  @number += 1
+}
