@@ -38,3 +38,17 @@ h1 { font-size: 1.6rem }
   .page { padding-inline: 10px }
   h1 { font-size: 1.3rem }
 }
+
+.page > header { display: flex; flex-wrap: wrap; align-items: center; gap: 6px 16px; min-height: 36px }
+
+/* The row of buttons under the stage. */
+.controls { display: flex; flex-wrap: wrap; align-items: center; justify-content: center; gap: 10px 28px }
+.controls .row { --gap: 8px; justify-content: center }
+.controls button { min-height: 44px }
+.controls .primary { min-width: 15rem; background: var(--gold); color: #2a1a02; font-size: 1.05rem; font-weight: 600 }
+.controls .sounding { border-color: var(--gold); color: var(--gold); opacity: 1 }
+
+@media (max-width: 640px) {
+  .controls > *, .controls .row > * { flex: 1 1 auto }
+  .controls .row { width: 100% }
+}

@@ -1,5 +1,7 @@
 // The page's frame.
+import ./game
 import ./playback
+import ./playing { Playing }
 import ./speaker { BrowserSpeaker, Speaker }
 import ./welcome { Welcome }
 
@@ -11,6 +13,6 @@ view Page() {
     if playback.is_mute {
       <p class="alert danger" role="alert">"This browser can't play sound, so try another."</p>
     }
-    <Welcome/>
+    if game.rehearsal is some(rehearsal) { <Playing rehearsal={rehearsal}/> } else { <Welcome/> }
   </main>
 }

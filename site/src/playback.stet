@@ -1,24 +1,64 @@
 // What is ringing now. Only one thing rings at a time, so nothing can fill the second chord's gap.
 import ./bell { Bell }
 import ./speaker { Speaker }
-import ./strike { Strike, steady }
+import ./strike { Hearing, Strike, steady }
 import ./synth { ring_time }
 
-pub var ringing: Strike? = none
+const pause_between_chords = 250ms
+
+pub type Part = first_chord | second_chord | aside
+
+data Cue { part: Part, strike: Strike }
+
+var cue: Cue? = none
+
+pub live part = @cue?.part
+pub live ringing_bells: List<Bell> = @cue?.strike.bells else []
 
 // Counts the strikes, so that a view can start its animation again for each.
 pub var strike_count = 0
 
 pub var is_mute = false
 
-pub fn ring_bell(bell: Bell) { play(steady([bell])) }
+// True while a round's chords are played for the first time, which nothing should cut short.
+pub var is_presenting = false
 
-action play(strike: Strike) {
+pub fn present(hearing: Hearing) { play(both_cues(hearing), is_presentation: true) }
+
+pub fn play_both(hearing: Hearing) { play(both_cues(hearing)) }
+
+pub fn play_first(hearing: Hearing) { play(both_cues(hearing)[..1]) }
+
+pub fn play_second(hearing: Hearing) { play(both_cues(hearing)[1..]) }
+
+pub fn ring_bell(bell: Bell) { play([Cue { part: :aside, strike: steady([bell]) }]) }
+
+pub fn stop() {
+  play.stop()
+  Speaker.damp()
+  @cue = none
+  @is_presenting = false
+}
+
+fn both_cues(hearing: Hearing) -> List<Cue> {
+  [
+    Cue { part: :first_chord, strike: hearing.first },
+    Cue { part: :second_chord, strike: hearing.second },
+  ]
+}
+
+action play(cues: List<Cue>, is_presentation: Bool = false) {
   restart if running
 
-  @is_mute = not Speaker.play(strike)
-  @ringing = strike
-  @strike_count += 1
-  await sleep(ring_time)
-  @ringing = none
+  @is_presenting = is_presentation
+  for i, next in cues {
+    if i > 0 { await sleep(pause_between_chords) }
+    @is_mute = not Speaker.play(next.strike)
+    @cue = next
+    @strike_count += 1
+    await sleep(ring_time)
+  }
+
+  @cue = none
+  @is_presenting = false
 }

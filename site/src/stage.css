@@ -24,6 +24,19 @@
     repeating-linear-gradient(90deg, #6d1730 0, #8a2340 22px, #5c1228 46px, #6d1730 60px);
 }
 
+/* The lights go down for the second chord. */
+.stage::after {
+  content: "";
+  position: absolute;
+  inset: 0;
+  background: #05060f;
+  opacity: 0;
+  pointer-events: none;
+  transition: opacity 0.25s;
+}
+
+.stage.unlit::after { opacity: 0.84 }
+
 .words { z-index: 1; max-width: 50rem; margin-inline: auto; padding: 20px 16px 0; text-align: center }
 .words :global(h2) { font-size: 1.75rem; line-height: 1.2 }
 .words :global(p) { margin-top: 4px; color: #cfd2e8; text-wrap: balance }
@@ -39,12 +52,13 @@
   min-width: 0;
   padding: 0;
   background: none;
+  opacity: 1;
   outline: none;
   touch-action: manipulation;
 }
 
 /* The clip hides the part of the arm that's behind the table. */
-.above-table { display: block; padding-inline: 4%; clip-path: inset(-100% -100% 0) }
+.above-table { position: relative; display: block; padding-inline: 4%; clip-path: inset(-100% -100% 0) }
 
 .name {
   place-self: center;

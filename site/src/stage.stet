@@ -3,31 +3,43 @@ import ./bell { Bell }
 import ./chord { Chord }
 import ./handbell { Handbell, Metals }
 import ./playback
+import ./rehearsal { Answer }
+import ./wilfred { Wilfred }
 
-// `children` are the words above the bells.
-pub view Stage(chord: Chord, chosen: Bell?, children: view(), on.ring: Bell) {
-  <section class="stage" aria-label="The choir">
+// `children` are the words above the bells. In the dark no bell moves, so that nobody can see which
+// is silent.
+pub view Stage(
+  chord: Chord,
+  chosen: Bell?,
+  answer: Answer? = none,
+  is_dark: Bool = false,
+  is_waiting: Bool = false,
+  children: view(),
+  on.ring: Bell,
+) {
+  <section class="stage" class.unlit={is_dark} aria-label="The choir">
     <Metals/>
     <div class="words" role="status">children()</div>
     <div class="choir">
       for bell in chord.bells {
-        <Ringer bell={bell} is_chosen={chosen == bell} on.ring={on.ring(bell)}/>
+        <Ringer
+          bell={bell}
+          is_ringing={not is_dark and playback.ringing_bells.has(bell)}
+          is_wilfred={answer?.round.missing == bell}
+          aria-pressed={chosen == bell}
+          aria-disabled={is_waiting}
+          on.click={on.ring(bell)}
+        />
       }
     </div>
   </section>
 }
 
-view Ringer(bell: Bell, is_chosen: Bool, on.ring) {
-  live is_ringing = playback.ringing?.bells.has(bell) else false
-
-  <button
-    class="ringer plain"
-    aria-label="Ring {bell.name()}"
-    aria-pressed={is_chosen}
-    on.click={on.ring()}
-  >
+view Ringer(bell: Bell, is_ringing: Bool, is_wilfred: Bool, ...button) {
+  <button class="ringer plain" aria-label="Ring {bell.name()}" ...>
     <span class="above-table">
-      <Handbell key={playback.strike_count} bell={bell} is_ringing={@is_ringing}/>
+      if is_wilfred { <Wilfred/> }
+      <Handbell key={playback.strike_count} bell={bell} is_ringing={is_ringing}/>
     </span>
     <span class="name">{bell.name()}</span>
   </button>

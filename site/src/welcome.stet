@@ -1,6 +1,7 @@
 // The first screen, which has a chord to play with.
 import ./bell { Bell }
 import ./chord { Chord }
+import ./game
 import ./playback
 import ./stage { Stage }
 
@@ -25,4 +26,7 @@ pub view Welcome() {
       "to find which was silent. Try them now, with your sound on."
     </p>
   </Stage>
+  <div class="controls">
+    <button class="primary" autofocus on.click={game.start(:open)}>"Start the rehearsal"</button>
+  </div>
 }

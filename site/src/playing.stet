@@ -1,0 +1,95 @@
+// The screen for one round.
+import icons { Icon }
+import ./game
+import ./playback
+import ./rehearsal { Answer, Rehearsal }
+import ./stage { Stage }
+import ./wilfred
+
+pub view Playing(rehearsal: Rehearsal) {
+  live answer = rehearsal.answer()
+
+  <Stage
+    chord={rehearsal.round.chord}
+    chosen={game.chosen}
+    answer={@answer}
+    is_dark={@answer is none and playback.part == :second_chord}
+    is_waiting={playback.is_presenting}
+    on.ring={game.ring(value)}
+  >
+    if @answer is some(given) {
+      <Verdict answer={given} number={rehearsal.number}/>
+    } else {
+      <Prompt/>
+    }
+  </Stage>
+  <div class="controls">
+    <Replays/>
+    <button
+      id="go-on"
+      class="primary"
+      autofocus
+      aria-disabled={not game.can_go_on}
+      on.click={game.go_on()}
+    >
+      {main_label(rehearsal)}
+    </button>
+  </div>
+}
+
+fn main_label(rehearsal: Rehearsal) -> Text {
+  if rehearsal.is_over() { return "Finish" }
+  if rehearsal.answer() is not none { return "Next chord" }
+  if game.chosen is some(bell) { return "{bell.name()} was missing" }
+  if playback.is_presenting { "Listen…" } else { "Ring a bell to choose it" }
+}
+
+view Prompt() {
+  match playback.part {
+    some(:first_chord) => {
+      <h2>"The full chord"</h2>
+      <p>"Every bell is ringing."</p>
+    }
+    some(:second_chord) => {
+      <h2>"And again, in the dark"</h2>
+      <p>"One bell is silent. The loudness changes at random, so listen for the notes."</p>
+    }
+    else => {
+      <h2>"Which bell was missing?"</h2>
+      <p>"Ring them one by one, and hear the chords again as often as you like."</p>
+    }
+  }
+}
+
+view Verdict(answer: Answer, number: Int) {
+  live missing = answer.round.missing.name()
+
+  if answer.is_right() {
+    <h2 class="right">"Yes, it was {@missing}. {answer.points().with_noun("point", "points")}!"</h2>
+  } else {
+    <h2 class="wrong">"It was {@missing}, not {answer.guess.name()}."</h2>
+  }
+  <p>{wilfred.excuse(number)}</p>
+}
+
+view Replays() {
+  <div class="row" role="group" aria-label="Hear it again">
+    <button aria-disabled={playback.is_presenting} on.click={game.replay(:both)}>
+      <Icon name={icons.repeat}/>"Hear both"
+    </button>
+    <button
+      class.sounding={playback.part == :first_chord}
+      aria-disabled={playback.is_presenting}
+      on.click={game.replay(:first)}
+    >
+      "First chord"
+    </button>
+    <button
+      class.sounding={playback.part == :second_chord}
+      aria-disabled={playback.is_presenting}
+      on.click={game.replay(:second)}
+    >
+      "Second chord"
+    </button>
+  </div>
+}
