@@ -13,10 +13,13 @@
   --card: #161a33;
   --popover: #1b2040;
   --muted: #222849;
+  --secondary: #262d54;
+  --accent: #303967;
   --muted-foreground: #a9afcf;
   --border: #2c3359;
   --gold: #f7c766;
-  --blue: #5f74c9;
+  --blue: #4a5cb0;
+  --covered: #a596b8;
   --right: #7fdcaa;
   --wrong: #ff9a90;
 }
@@ -51,4 +54,16 @@ h1 { font-size: 1.6rem }
 @media (max-width: 640px) {
   .controls > *, .controls .row > * { flex: 1 1 auto }
   .controls .row { width: 100% }
+}
+
+/* The picture of the sound, and the panel beside it. */
+.panels { display: grid; grid-template-columns: minmax(0, 1fr) 21rem; gap: 14px }
+.panel { display: flex; flex-direction: column; gap: 8px; min-width: 0; padding: 14px 18px; border: 1px solid var(--border); border-radius: 14px; background: var(--card) }
+.panel > header { display: flex; flex-wrap: wrap; align-items: center; justify-content: space-between; gap: 4px 12px; min-height: 30px }
+.panel h2 { margin: 0; font-size: 1.2rem }
+.panel p { max-width: none; color: var(--muted-foreground); font-size: 0.9rem }
+
+@media (max-width: 860px) {
+  .panels { grid-template-columns: minmax(0, 1fr) }
+  .panel { padding-inline: 12px }
 }

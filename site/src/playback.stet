@@ -1,5 +1,6 @@
 // What is ringing now. Only one thing rings at a time, so nothing can fill the second chord's gap.
 import ./bell { Bell }
+import ./chord { Chord }
 import ./speaker { Speaker }
 import ./strike { Hearing, Strike, steady }
 import ./synth { ring_time }
@@ -32,6 +33,11 @@ pub fn play_first(hearing: Hearing) { play(both_cues(hearing)[..1]) }
 pub fn play_second(hearing: Hearing) { play(both_cues(hearing)[1..]) }
 
 pub fn ring_bell(bell: Bell) { play([Cue { part: :aside, strike: steady([bell]) }]) }
+
+// Plays a chord with and without a bell, at one loudness, for when the answer is no secret.
+pub fn compare(chord: Chord, bell: Bell) {
+  play([chord.bells, chord.without(bell)].map(bells => Cue { part: :aside, strike: steady(bells) }))
+}
 
 pub fn stop() {
   play.stop()

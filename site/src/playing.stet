@@ -1,6 +1,7 @@
 // The screen for one round.
 import icons { Icon }
 import ./game
+import ./gap { FullSound, Gap }
 import ./playback
 import ./rehearsal { Answer, Rehearsal }
 import ./stage { Stage }
@@ -34,6 +35,13 @@ pub view Playing(rehearsal: Rehearsal) {
     >
       {main_label(rehearsal)}
     </button>
+  </div>
+  <div class="panels">
+    if @answer is some(given) {
+      <Gap chord={given.round.chord} bell={game.chosen else given.round.missing}/>
+    } else {
+      <FullSound chord={rehearsal.round.chord} bell={game.chosen}/>
+    }
   </div>
 }
 

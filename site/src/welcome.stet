@@ -2,6 +2,7 @@
 import ./bell { Bell }
 import ./chord { Chord }
 import ./game
+import ./gap { Gap }
 import ./playback
 import ./stage { Stage }
 
@@ -29,4 +30,5 @@ pub view Welcome() {
   <div class="controls">
     <button class="primary" autofocus on.click={game.start(:open)}>"Start the rehearsal"</button>
   </div>
+  <div class="panels"><Gap chord={sample_chord} bell={@chosen}/></div>
 }

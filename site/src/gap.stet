@@ -1,0 +1,61 @@
+// The panels that show a chord's sound, before and after the answer.
+import icons { Icon }
+import ./bell { Bell, Tone }
+import ./chord { Chord }
+import ./cover { best_cover, clearest_tone }
+import ./overlap { overlap_in }
+import ./playback
+import ./skyline { Skyline }
+
+// It's never told which bell is missing, so it can't give that away.
+pub view FullSound(chord: Chord, bell: Bell?) {
+  <section class="panel">
+    <header><h2>"The sound of the full chord"</h2></header>
+    <Skyline
+      chord={chord}
+      bell={bell}
+      is_missing={false}
+      label="The chord's tones, from low to high"
+    />
+    <p>
+      "Each hill is one tone, from low on the left to high on the right. Ring a bell to light up its "
+      "note and its overtones. The gap is drawn here once you've answered."
+    </p>
+  </section>
+}
+
+pub view Gap(chord: Chord, bell: Bell) {
+  <section class="panel">
+    <header>
+      <h2>"The gap that {bell.name()} leaves"</h2>
+      <ul class="legend">
+        <li class="gap">"gap"</li>
+        <li class="covered">"covered"</li>
+        <li class="others">"other bells"</li>
+      </ul>
+      <button class="small" on.click={playback.compare(chord, bell)}>
+        <Icon name={icons.volume_2}/>"With and without {bell.name()}"
+      </button>
+    </header>
+    <Skyline
+      chord={chord}
+      bell={bell}
+      is_missing={true}
+      label="{bell.name()}'s tones behind those of the other bells"
+    />
+    <p class="story">
+      <strong>"The others cover {overlap_in(chord, bell)}% of {bell.name()}. "</strong>
+      "{cover_sentence(bell, chord.without(bell))} {clue_sentence(bell, chord.without(bell))}"
+    </p>
+  </section>
+}
+
+fn cover_sentence(bell: Bell, rest: [Bell]) -> Text {
+  cover = best_cover(bell, rest) else return "None of their tones lands squarely on it."
+  "{cover.bell.name()}'s {cover.tone.label} lands on its {cover.hidden.label}."
+}
+
+fn clue_sentence(bell: Bell, rest: [Bell]) -> Text {
+  tone = clearest_tone(bell, rest)
+  "The best clue is its {tone.label}, at {(bell.hertz() * tone.ratio).to_fixed(0)} Hz."
+}
