@@ -47,7 +47,7 @@ h1 { font-size: 1.6rem }
 /* The row of buttons under the stage. */
 .controls { display: flex; flex-wrap: wrap; align-items: center; justify-content: center; gap: 10px 28px }
 .controls .row { --gap: 8px; justify-content: center }
-.controls button { min-height: 44px }
+.controls :is(button, select) { width: auto; min-height: 44px }
 .controls .primary { min-width: 15rem; background: var(--gold); color: #2a1a02; font-size: 1.05rem; font-weight: 600 }
 .controls .sounding { border-color: var(--gold); color: var(--gold); opacity: 1 }
 
@@ -57,7 +57,7 @@ h1 { font-size: 1.6rem }
 }
 
 /* The picture of the sound, and the panel beside it. */
-.panels { display: grid; grid-template-columns: minmax(0, 1fr) 21rem; gap: 14px }
+.panels { display: grid; grid-template-columns: minmax(0, 1fr) 21rem; gap: 14px; min-height: 276px }
 .panel { display: flex; flex-direction: column; gap: 8px; min-width: 0; padding: 14px 18px; border: 1px solid var(--border); border-radius: 14px; background: var(--card) }
 .panel > header { display: flex; flex-wrap: wrap; align-items: center; justify-content: space-between; gap: 4px 12px; min-height: 30px }
 .panel h2 { margin: 0; font-size: 1.2rem }

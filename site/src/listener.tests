@@ -9,8 +9,9 @@ pub fn Heard.missing(self) -> Text {
   @first.first_where(name => not @second.has(name)) else panic("no bell was missing")
 }
 
-pub fn started() -> BrowserTab {
+pub fn started(level: Str = "open") -> BrowserTab {
   tab = open_tab("/")
+  tab.type("First level", level)
   tab.click("Start the rehearsal")
   tab
 }

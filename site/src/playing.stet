@@ -2,6 +2,8 @@
 import icons { Icon }
 import ./game
 import ./gap { FullSound, Gap }
+import ./ladder { Ladder }
+import ./omissions { Omissions }
 import ./playback
 import ./rehearsal { Answer, Rehearsal }
 import ./stage { Stage }
@@ -38,9 +40,17 @@ pub view Playing(rehearsal: Rehearsal) {
   </div>
   <div class="panels">
     if @answer is some(given) {
-      <Gap chord={given.round.chord} bell={game.chosen else given.round.missing}/>
+      bell = game.chosen else given.round.missing
+      <Gap chord={given.round.chord} bell={bell}/>
+      <Omissions
+        chord={given.round.chord}
+        chosen={bell}
+        answer={given}
+        on.choose={game.ring(value)}
+      />
     } else {
       <FullSound chord={rehearsal.round.chord} bell={game.chosen}/>
+      <Ladder current={rehearsal.round.level}/>
     }
   </div>
 }

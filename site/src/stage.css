@@ -77,7 +77,7 @@
 .ringer[aria-pressed="true"] .name { background: var(--gold); color: #2a1a02 }
 
 @media (max-width: 640px) {
-  .stage { --table-height: 50px; height: 340px }
+  .stage { --table-height: 50px; height: 320px }
   .words :global(h2) { font-size: 1.35rem }
   .words :global(p) { font-size: 0.9rem }
   .ringer { flex-basis: 88px }

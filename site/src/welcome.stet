@@ -3,6 +3,8 @@ import ./bell { Bell }
 import ./chord { Chord }
 import ./game
 import ./gap { Gap }
+import ./level { Level }
+import ./omissions { Omissions }
 import ./playback
 import ./stage { Stage }
 
@@ -10,17 +12,18 @@ import ./stage { Stage }
 const sample_chord = Chord.of([60, 76, 79, 83, 86].map(pitch => Bell { pitch }))
   else panic("the sample doubles a note")
 
+// This outlasts the screen, so that the next rehearsal starts where the last one did.
+var first_level = Level.open
+
 pub view Welcome() {
   var chosen = Bell { pitch: 79 }
 
-  <Stage
-    chord={sample_chord}
-    chosen={@chosen}
-    on.ring={
-      @chosen = value
-      playback.ring_bell(value)
-    }
-  >
+  fn ring(bell: Bell) {
+    @chosen = bell
+    playback.ring_bell(bell)
+  }
+
+  <Stage chord={sample_chord} chosen={@chosen} on.ring={ring(value)}>
     <h2>"Wilfred keeps missing his entrance."</h2>
     <p>
       "You'll hear a chord, and then the same chord without his bell. Ring the bells one by one "
@@ -28,7 +31,19 @@ pub view Welcome() {
     </p>
   </Stage>
   <div class="controls">
-    <button class="primary" autofocus on.click={game.start(:open)}>"Start the rehearsal"</button>
+    <select aria-label="First level" value={edit @first_level}>
+      for level in Level.all {
+        <option value={level.name}>
+          "Level {level.number()}: {level.title}, {level.bell_count} bells"
+        </option>
+      }
+    </select>
+    <button class="primary" autofocus on.click={game.start(@first_level)}>
+      "Start the rehearsal"
+    </button>
   </div>
-  <div class="panels"><Gap chord={sample_chord} bell={@chosen}/></div>
+  <div class="panels">
+    <Gap chord={sample_chord} bell={@chosen}/>
+    <Omissions chord={sample_chord} chosen={@chosen} on.choose={ring(value)}/>
+  </div>
 }
