@@ -35,7 +35,7 @@
 .page > * { min-width: 0 }
 
 h1, h2 { font-family: var(--font-heading); font-weight: 500; letter-spacing: 0 }
-h1 { font-size: 1.6rem }
+h1 { margin: 0 auto 0 0; font-size: 1.6rem }
 
 @media (max-width: 640px) {
   .page { padding-inline: 10px }
@@ -67,3 +67,7 @@ h1 { font-size: 1.6rem }
   .panels { grid-template-columns: minmax(0, 1fr) }
   .panel { padding-inline: 12px }
 }
+
+dialog > header { display: flex; align-items: center; justify-content: space-between; gap: 12px }
+dialog h2 { margin: 0; font-size: 1.4rem }
+dialog.review { width: 1120px; max-width: calc(100vw - 16px) }

@@ -1,7 +1,11 @@
-// The page's frame.
+// The page's frame, and the choice of screen.
+import widgets/dialog
+import ./best
 import ./game
 import ./playback
 import ./playing { Playing }
+import ./progress { Progress }
+import ./results { Results }
 import ./speaker { BrowserSpeaker, Speaker }
 import ./welcome { Welcome }
 
@@ -9,10 +13,29 @@ with Speaker = BrowserSpeaker {}
 
 view Page() {
   <main class="page dark">
-    <header><h1>"The Silent Handbell"</h1></header>
+    <Header/>
     if playback.is_mute {
       <p class="alert danger" role="alert">"This browser can't play sound, so try another."</p>
     }
-    if game.rehearsal is some(rehearsal) { <Playing rehearsal={rehearsal}/> } else { <Welcome/> }
+    match game.rehearsal {
+      none => <Welcome/>
+      some(rehearsal) if game.shows_results => <Results rehearsal={rehearsal}/>
+      some(rehearsal) => <Playing rehearsal={rehearsal}/>
+    }
+    <dialog.ConfirmDialog/>
   </main>
+}
+
+view Header() {
+  <header>
+    <h1>"The Silent Handbell"</h1>
+    if game.rehearsal is some(rehearsal) {
+      if not game.shows_results {
+        <Progress rehearsal={rehearsal}/>
+        <button class="ghost small" on.click={game.ask_to_leave()}>"Start over"</button>
+      }
+    } else if best.score > 0 {
+      <span class="muted">"Best score: {best.score}"</span>
+    }
+  </header>
 }

@@ -1,5 +1,7 @@
 // The rehearsal that's under way, and all that a listener can do in it.
+import widgets/dialog
 import ./bell { Bell }
+import ./best
 import ./level { Level }
 import ./loudness { dynamics_count }
 import ./playback
@@ -12,6 +14,9 @@ pub var rehearsal: Rehearsal? = none
 
 // The bell that was rung last. Before the answer, that's the guess that the listener has in mind.
 pub var chosen: Bell? = none
+
+pub var shows_results = false
+pub var is_new_best = false
 
 pub fn start(level: Level) {
   @rehearsal = Rehearsal(level, new_seed())
@@ -45,7 +50,7 @@ pub fn go_on() {
   if current.answer() is none {
     answer()
   } else if current.is_over() {
-    leave()
+    show_results()
   } else {
     next_round()
   }
@@ -54,14 +59,42 @@ pub fn go_on() {
 pub fn leave() {
   playback.stop()
   @rehearsal = none
+  @shows_results = false
+}
+
+// Asks first, if there are answers that would be lost.
+pub action ask_to_leave() {
+  skip if running
+
+  current = @rehearsal else return
+  if not current.answers.is_empty() and not current.is_over() {
+    detail = "Its score won't count."
+    if not await dialog.confirm(
+      "Leave this rehearsal?",
+      detail: detail,
+      accept: "Leave",
+      decline: "Stay",
+    ) {
+      return
+    }
+  }
+
+  leave()
+}
+
+fn show_results() {
+  playback.stop()
+  @shows_results = true
 }
 
 fn answer() {
   guess = @chosen else return
   if edit @rehearsal is some(current) { current.guess(guess) }
+  answered = @rehearsal else return
+  if answered.is_over() { @is_new_best = best.record(answered.score()) }
 
   // The missing bell comes in at last.
-  if @rehearsal?.round.missing is some(missing) { ring(missing) }
+  ring(answered.round.missing)
   linger()
 }
 

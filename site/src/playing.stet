@@ -56,7 +56,7 @@ pub view Playing(rehearsal: Rehearsal) {
 }
 
 fn main_label(rehearsal: Rehearsal) -> Text {
-  if rehearsal.is_over() { return "Finish" }
+  if rehearsal.is_over() { return "See how you did" }
   if rehearsal.answer() is not none { return "Next chord" }
   if game.chosen is some(bell) { return "{bell.name()} was missing" }
   if playback.is_presenting { "Listen…" } else { "Ring a bell to choose it" }

@@ -45,6 +45,11 @@ pub fn Rehearsal.score(self) -> Int { @answers.sum(answer => answer.points()) }
 
 pub fn Rehearsal.found_count(self) -> Size { @answers.count(answer => answer.is_right()) }
 
+// The greatest overlap at which a bell was found.
+pub fn Rehearsal.hardest_find(self) -> Percent? {
+  @answers.filter(answer => answer.is_right()).map(answer => answer.round.overlap()).max()
+}
+
 // A round takes one guess, which has to be one of its bells. Any other is ignored.
 pub fn Rehearsal.guess(edit self, bell: Bell) {
   spec counts = old @answers.size < old @number and (old @round).chord.bells.has(bell)

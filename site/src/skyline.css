@@ -13,7 +13,7 @@ svg { width: 100%; height: 0; min-height: 100%; border-bottom: 1px solid var(--b
 .tones, .picked { color: var(--gold) }
 
 /* Names that are a tone apart would collide in a narrow picture, so they take two rows. */
-@container (width < 700px) {
+@container (width < 640px) {
   .notes span:nth-child(even) { top: 15px }
   .notes { font-size: 0.68rem }
   .octave { display: none }

@@ -1,0 +1,111 @@
+import test_tabs { BrowserTab, css, open_tab, role, wait }
+import ./listener { answer, listen, started }
+import ./speaker { FakeSpeaker, Speaker, heard, last_heard }
+
+with test_tabs, Speaker = FakeSpeaker {}
+
+// One round as the listener saw it.
+data Played { bell_count: Int, missing: Text, guess: Text, overlap: Int }
+
+// Plays every round, rightly or wrongly, and stops at the last one's answer.
+fn play_through(tab: BrowserTab, rights: [Bool]) -> List<Played> {
+  var played = List<Played>()
+  for i, is_right in rights {
+    if i > 0 { tab.click("Next chord") }
+    chords = listen()
+    guess = if is_right { chords.missing() } else { chords.second[0] }
+    answer(tab, guess)
+    shown = tab.texts(css(".omissions [aria-pressed=true] .number"))[0]
+    overlap = shown.replace("%", "").to_int() else panic("{shown} is no percentage")
+    played.push(Played { bell_count: chords.first.size, missing: chords.missing(), guess, overlap })
+  }
+
+  played
+}
+
+fn points(round: Played) -> Int {
+  if round.guess == round.missing { round.overlap } else { 0 }
+}
+
+test "a whole rehearsal is added up, listed and remembered" {
+  tab = started()
+  played = play_through(tab, [true, true, true, true, false, false, true, false])
+  score = played.sum(points)
+  expect played.map(round => round.bell_count) == [3, 4, 5, 6, 7, 6, 5, 6]
+  expect tab.texts(css(".progress > :is(span, b)")) == ["Chord 8 of 8", "{score} points"]
+  expect tab.count(css(".found")) == 5 and tab.count(css(".missed")) == 3
+
+  tab.click("See how you did")
+  expect tab.is_visible("Wilfred suspects that you're on to him.")
+  expect tab.texts(css(".finale dd")) == ["{score}", "5 of 8", "{played[3].overlap}%", "{score}"]
+  expect tab.is_visible("New best score!")
+
+  titles = ["In the open", "Shaded", "Tucked in", "Well hidden", "Buried"]
+  for i, round in played {
+    expect tab.texts(css("tbody tr"))[i]
+      == "{i + 1} {titles[round.bell_count - 3]} {round.missing} {round.guess} {round.overlap}% {points(round)} Review"
+  }
+
+  tab.reload()
+  expect tab.is_visible("Best score: {score}")
+}
+
+test "a worse rehearsal leaves the best score alone, and the next starts afresh" {
+  tab = started()
+  tab.store(:local, "best", `{"score":120}`)
+  _ = play_through(tab, [false; 8])
+  tab.click("See how you did")
+  expect tab.texts(css(".finale dd")) == ["0", "0 of 8", "None", "120"]
+  expect not tab.is_visible("New best score!")
+
+  tab.click("Rehearse again")
+  tab.click("Start the rehearsal")
+  expect tab.is_visible("Chord 1 of 8") and tab.count(css(".missed")) == 0
+}
+
+test "a round can be reviewed, even after the table is sorted" {
+  tab = started(level: "buried")
+  played = play_through(tab, [false; 8])
+  tab.click("See how you did")
+  tab.click("Covered")
+  tab.click("Review chord 2")
+  expect tab.texts(css(".story strong"))
+    == ["The others cover {played[1].overlap}% of {played[1].missing}."]
+  tab.click("With and without {played[1].missing}")
+  expect last_heard().size == 6
+
+  // Closing it stops the second chord from coming.
+  tab.click("Close")
+  wait(5s)
+  expect last_heard().size == 6 and tab.count(role(:dialog)) == 0
+}
+
+test "starting over in the middle of the first chord silences the choir, and frees the bells" {
+  tab = started()
+  wait(1s)
+  tab.click("Start over")
+  wait(5s)
+  expect heard().size == 1 and Speaker.damp.calls.size == 1
+
+  tab.click("Start the rehearsal")
+  answer(tab, listen().missing())
+  expect tab.count(css(".found")) == 1
+}
+
+test "starting over asks before it throws away answers" {
+  tab = started()
+  _ = play_through(tab, [true])
+  tab.click("Start over")
+  tab.click("Stay")
+  expect tab.count(css(".found")) == 1
+  tab.click("Start over")
+  tab.click("Leave")
+  expect tab.is_visible("Start the rehearsal") and tab.stored(:local, "best") is none
+}
+
+test "a damaged best score counts as none" {
+  tab = open_tab("/")
+  tab.store(:local, "best", each("nonsense", `{"score":-5}`))
+  tab.reload()
+  expect tab.texts(css(".page > header span")) == []
+}
