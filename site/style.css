@@ -42,7 +42,7 @@ h1 { margin: 0 auto 0 0; font-size: 1.6rem }
   h1 { font-size: 1.3rem }
 }
 
-.page > header { display: flex; flex-wrap: wrap; align-items: center; gap: 6px 16px; min-height: 36px }
+.page > header { display: flex; flex-wrap: wrap; align-items: center; gap: 6px 10px; min-height: 36px }
 
 /* The row of buttons under the stage. */
 .controls { display: flex; flex-wrap: wrap; align-items: center; justify-content: center; gap: 10px 28px }
@@ -70,4 +70,5 @@ h1 { margin: 0 auto 0 0; font-size: 1.6rem }
 
 dialog > header { display: flex; align-items: center; justify-content: space-between; gap: 12px }
 dialog h2 { margin: 0; font-size: 1.4rem }
+dialog.help { width: 38rem }
 dialog.review { width: 1120px; max-width: calc(100vw - 16px) }

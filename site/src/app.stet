@@ -1,7 +1,10 @@
 // The page's frame, and the choice of screen.
+import icons { Icon }
 import widgets/dialog
 import ./best
 import ./game
+import ./help { Help }
+import ./keys
 import ./playback
 import ./playing { Playing }
 import ./progress { Progress }
@@ -12,7 +15,7 @@ import ./welcome { Welcome }
 with Speaker = BrowserSpeaker {}
 
 view Page() {
-  <main class="page dark">
+  <main class="page dark" on.keydown={keys.press(event)}>
     <Header/>
     if playback.is_mute {
       <p class="alert danger" role="alert">"This browser can't play sound, so try another."</p>
@@ -27,6 +30,8 @@ view Page() {
 }
 
 view Header() {
+  var shows_help = false
+
   <header>
     <h1>"The Silent Handbell"</h1>
     if game.rehearsal is some(rehearsal) {
@@ -37,5 +42,9 @@ view Header() {
     } else if best.score > 0 {
       <span class="muted">"Best score: {best.score}"</span>
     }
+    <button class="ghost small icon" aria-label="How it works" on.click={@shows_help = true}>
+      <Icon name={icons.circle_question_mark}/>
+    </button>
   </header>
+  if @shows_help { <Help on.close={@shows_help = false}/> }
 }

@@ -1,0 +1,40 @@
+// What the page is doing, and its keys.
+import widgets/dialog
+import widgets/shortcuts
+import ./keys
+
+pub view Help(on.close) {
+  <dialog.Dialog class="help" aria-label="How it works" on.close={on.close()}>
+    <header>
+      <h2>"How it works"</h2>
+      <button on.click={on.close()}>"Close"</button>
+    </header>
+    <p>
+      <b>"A bell is more than its note. "</b>
+      "It also sounds a row of higher tones, and the strongest is a twelfth above: an octave and a "
+      "fifth. So when C4 rings you hear some G5 too, even if the G5 bell is silent."
+    </p>
+    <p>
+      <b>"Inner bells hide best. "</b>
+      "Nothing sounds below the lowest bell, and little above the highest one's overtones. A bell "
+      "in between can be covered from both sides. Each level picks chords by how much of the "
+      "missing bell is covered, and you score that many points for finding it."
+    </p>
+    <p>
+      <b>"Loudness won't help. "</b>
+      "Each chord is played at a random loudness, so half of the time the one with a bell missing "
+      "is the louder."
+    </p>
+    <p>
+      <b>"A tip. "</b>
+      "Ring one bell, hum its note, and then play the second chord. If the bell is there, it will "
+      "seem to step forward."
+    </p>
+    <h3>"Keys in a rehearsal"</h3>
+    <p>
+      <kbd>"1"</kbd>" to "<kbd>"7"</kbd>" ring the bells, from the left. "<kbd>"Enter"</kbd>
+      " then gives your answer, or goes on."
+    </p>
+    <shortcuts.Sheet commands={keys.replay_commands}/>
+  </dialog.Dialog>
+}
