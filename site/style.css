@@ -53,7 +53,8 @@ h1 { margin: 0 auto 0 0; font-size: 1.6rem }
 
 @media (max-width: 640px) {
   .controls > *, .controls .row > * { flex: 1 1 auto }
-  .controls .row { width: 100% }
+  .controls .row { --gap: 6px; flex-wrap: nowrap; width: 100% }
+  .controls .row > button { padding-inline: 4px; font-size: 0.9rem }
 }
 
 /* The picture of the sound, and the panel beside it. */

@@ -1,4 +1,5 @@
 import test_tabs { css, open_tab, role, wait }
+import ./listener { answer, listen, started }
 import ./speaker { FakeSpeaker, heard, last_heard }
 
 test "the first screen is silent until a bell is rung" with test_tabs, Speaker = FakeSpeaker {} {
@@ -19,4 +20,31 @@ test "a browser with no sound is told so"
   tab = open_tab("/")
   tab.click("Ring B5")
   expect tab.texts(role(:alert)) == ["This browser can't play sound, so try another."]
+}
+
+test "the largest chord fits a small phone" with test_tabs, Speaker = FakeSpeaker {} {
+  tab = started(level: "buried")
+  tab.resize(320, 640)
+  chords = listen()
+  expect not tab.overflows_horizontally(css("html"))
+  for box in tab.bounding_boxes(css(".ringer")) { expect box.width >= 40.0 }
+
+  answer(tab, chords.missing())
+  expect not tab.overflows_horizontally(css("html"))
+  names = tab.bounding_boxes(css(".notes span"))
+  for i, name in names { expect not names[..i].any(other => other.overlaps(name)) }
+}
+
+test "a screen reader keeps quiet while the chords ring" with test_tabs, Speaker = FakeSpeaker {} {
+  tab = started()
+  expect tab.attribute(css(".words"), "aria-live") == "off"
+  _ = listen()
+  expect tab.attribute(css(".words"), "aria-live") == "polite"
+}
+
+test "pressing things at random breaks nothing, with the real speaker" with test_tabs {
+  set_time_limit(120s)
+  tab = started(level: "tucked")
+  wait(5s)
+  tab.run_random_steps(60)
 }

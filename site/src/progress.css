@@ -12,4 +12,6 @@ li :global(svg) { width: 12px; height: 12px; stroke-width: 3.5 }
 
 @media (max-width: 760px) {
   .progress { order: 1; gap: 6px; width: 100%; font-size: 0.9rem }
+  ol { gap: 2px }
+  li { width: 16px; height: 16px }
 }

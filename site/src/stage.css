@@ -3,7 +3,7 @@
   position: relative;
   display: grid;
   grid-template-rows: 1fr auto;
-  height: clamp(350px, 46vh, 440px);
+  min-height: clamp(350px, 46vh, 440px);
   overflow: hidden;
   border-radius: 18px;
   background:
@@ -77,7 +77,7 @@
 .ringer[aria-pressed="true"] .name { background: var(--gold); color: #2a1a02 }
 
 @media (max-width: 640px) {
-  .stage { --table-height: 50px; height: 320px }
+  .stage { --table-height: 50px; min-height: 320px }
   .words :global(h2) { font-size: 1.35rem }
   .words :global(p) { font-size: 0.9rem }
   .ringer { flex-basis: 88px }

@@ -17,9 +17,14 @@ pub view Stage(
   children: view(),
   on.ring: Bell,
 ) {
+  // A screen reader mustn't talk over the chords.
+  live is_hushed = playback.part is some(:first_chord | :second_chord)
+
   <section class="stage" class.unlit={is_dark} aria-label="The choir">
     <Metals/>
-    <div class="words" role="status">children()</div>
+    <div class="words" role="status" aria-live={if @is_hushed { "off" } else { "polite" }}>
+      children()
+    </div>
     <div class="choir">
       for bell in chord.bells {
         <Ringer
