@@ -3,8 +3,7 @@
 @palette { color: #f2bd5b; gray: cool }
 
 /* The page is a chapel at night, so it's dark whatever the device prefers. */
-:root {
-  color-scheme: dark;
+:root.dark {
   --font-heading: "Iowan Old Style", "Palatino Linotype", Palatino, Georgia, "Liberation Serif", serif;
   --font-size: 15px;
   --radius: 10px;

@@ -15,7 +15,7 @@ import ./welcome { Welcome }
 with Speaker = BrowserSpeaker {}
 
 view Page() {
-  <main class="page dark" on.keydown={keys.press(event)}>
+  <main class="page" on.keydown={keys.press(event)}>
     <Header/>
     if playback.is_mute {
       <p class="alert danger" role="alert">"This browser can't play sound, so try another."</p>

@@ -67,19 +67,12 @@ pub action ask_to_leave() {
   skip if running
 
   current = @rehearsal else return
-  if not current.answers.is_empty() and not current.is_over() {
-    detail = "Its score won't count."
-    if not await dialog.confirm(
-      "Leave this rehearsal?",
-      detail: detail,
-      accept: "Leave",
-      decline: "Stay",
-    ) {
-      return
-    }
-  }
+  if current.answers.is_empty() or current.is_over() or await confirm_leaving() { leave() }
+}
 
-  leave()
+fn confirm_leaving() -> Bool {
+  detail = "Its score won't count."
+  await dialog.confirm("Leave this rehearsal?", detail: detail, accept: "Leave", decline: "Stay")
 }
 
 fn show_results() {

@@ -4,7 +4,7 @@ import ./chord { Chord }
 import ./overlap { ranking }
 import ./rehearsal { Answer }
 
-pub view Omissions(chord: Chord, chosen: Bell, answer: Answer? = none, on.choose: Bell) {
+pub view Omissions(chord: Chord, chosen: Bell, answer: read Answer? = none, on.choose: Bell) {
   <section class="panel">
     <header><h2>"Who hides best"</h2><p>"share covered"</p></header>
     <ol class="omissions">
