@@ -9,7 +9,7 @@ pub type Chord { pub readonly bells: List<Bell> }
   claim fewest_bells <= @bells.size <= most_bells
   claim has_no_doubling(@bells)
 
-spec fn has_no_doubling(bells: [Bell]) -> Bool {
+pub spec fn has_no_doubling(bells: [Bell]) -> Bool {
   every high in 0..bells.size {
     every low in 0..high {
       bells[low].pitch < bells[high].pitch and bells[low].pitch % 12 != bells[high].pitch % 12

@@ -4,24 +4,14 @@ import ./chord { Chord }
 import ./level { Level }
 import ./overlap { Percent, overlap_in }
 
-// With fewer, someone could tell the answer from the bells' names without listening.
-const fewest_suspects = 2
-
 pub type Round { pub readonly level: Level, pub readonly chord: Chord, pub readonly missing: Bell }
-  claim @chord.bells.has(@missing)
+  claim @chord.bells.has(@missing) and @chord.bells.size == @level.bell_count
   claim @level.least <= overlap_in(@chord, @missing) <= @level.most
-  claim suits(@chord, @level)
-
-// The bells whose absence would be as hard to hear as the level asks.
-pub fn suspects(chord: Chord, level: Level) -> List<Bell> {
-  chord.bells.filter(bell => level.allows(overlap_in(chord, bell)))
-}
-
-fn suits(chord: Chord, level: Level) -> Bool {
-  chord.bells.size == level.bell_count
-    and suspects(chord, level).size >= fewest_suspects
-    and (not level.spares_outer_bells() or has_easier_outer_bells(chord, level))
-}
+  claim if Int(@level) >= 2 { has_easier_outer_bells(@chord, @level) }
+  // Another bell would suit the level too, so nobody can tell the answer without listening.
+  claim any decoy in @chord.bells {
+    decoy != @missing and @level.least <= overlap_in(@chord, decoy) <= @level.most
+  }
 
 fn has_easier_outer_bells(chord: Chord, level: Level) -> Bool {
   chord.bells.all(bell => not chord.is_outer(bell) or overlap_in(chord, bell) < level.least)
@@ -34,7 +24,12 @@ pub fn Round.of(level: Level, chord: Chord, missing: Bell) -> Round? {
   }
 
   if not chord.bells.has(missing) or not level.allows(overlap_in(chord, missing)) { return none }
-  if not suits(chord, level) { return none }
+  if chord.bells.size != level.bell_count { return none }
+  if level.spares_outer_bells() and not has_easier_outer_bells(chord, level) { return none }
+  if not chord.bells.any(decoy => decoy != missing and level.allows(overlap_in(chord, decoy))) {
+    return none
+  }
+
   Round { level, chord, missing }
 }
 
@@ -58,5 +53,8 @@ pub fn Round.second_chord(self) -> List<Bell> {
 }
 
 pub proof fn outer_bells_are_only_missed_in_easy_rounds(round: Round) {
-  claim if round.chord.is_outer(round.missing) { round.overlap() < 40 }
+  spec bells = round.chord.bells
+  claim if round.missing == bells[0] or round.missing == bells[bells.size - 1] {
+    round.overlap() < 40 and Int(round.level) < 2
+  }
 }

@@ -1,5 +1,6 @@
 // What the speaker is asked to play: some bells, all struck at the same instant.
 import ./bell { Bell }
+import ./chord { has_no_doubling }
 import ./loudness { Dynamics, Roll, Softening, dynamics, most_softening }
 import ./round { Round }
 
@@ -14,6 +15,7 @@ pub fn hearing(round: Round, roll: Roll) -> Hearing {
     result.second.bells.has(bell) == (result.first.bells.has(bell) and bell != round.missing)
   }
 
+  claim round.chord.bells.has(round.missing) and has_no_doubling(result.second.bells)
   claim result.second.bells.size == result.first.bells.size - 1
   claim result.first.softening == dynamics(roll).first
   claim result.second.softening == dynamics(roll).second
