@@ -36,7 +36,8 @@ function connect(browser) {
   });
 }
 
-// This runs in the page. It notes each sound that starts, and whether it's wired to the speakers.
+// This runs in the page. It notes each sound that starts, whether it's wired to the speakers, and
+// whether the one before has been damped by then.
 function eavesdrop() {
   window.sounds = [];
   const { connect } = AudioNode.prototype;
@@ -44,10 +45,18 @@ function eavesdrop() {
     this.next = next;
     return connect.call(this, next);
   };
+  const { linearRampToValueAtTime } = AudioParam.prototype;
+  AudioParam.prototype.linearRampToValueAtTime = function (value, time) {
+    if (value === 0) this.silentAt = time;
+    return linearRampToValueAtTime.call(this, value, time);
+  };
+  let lastVolume;
   const { start } = AudioBufferSourceNode.prototype;
   AudioBufferSourceNode.prototype.start = function (when) {
     const isWired = this.next?.next === this.context.destination;
-    window.sounds.push({ samples: Array.from(this.buffer.getChannelData(0)), isWired });
+    const isAlone = !lastVolume || lastVolume.silentAt <= when;
+    lastVolume = this.next.gain;
+    window.sounds.push({ samples: Array.from(this.buffer.getChannelData(0)), isWired, isAlone });
     window.audio = this.context;
     start.call(this, when);
   };
@@ -83,6 +92,7 @@ async function playRound(send, address) {
 
   const sounds = await run("sounds");
   assert(sounds.every(sound => sound.isWired), "a sound doesn't reach the speakers");
+  assert(sounds.every(sound => sound.isAlone), "a sound rings on into the next");
   const [first, second, ...bells] = sounds.map(sound => sound.samples);
   assert(isMadeOf(first, bells), "the first chord isn't the bells on the stage");
   assert(Math.abs(decibels(first) - decibels(second)) > 0.99, "the loudness wasn't varied");

@@ -65,3 +65,12 @@ test "a round's gap is drawn only after the answer, and is the missing bell's" {
   percent = 100 * area(tab, "covered") / own
   expect tab.texts(css(".story strong")) == ["The others cover {percent}% of {chords.missing()}."]
 }
+
+test "the picture's frame just fits the hills, wherever the chord begins" {
+  tab = started(level: each("open", "shaded", "tucked"))
+  answer(tab, listen().missing())
+  sounding = heights(tab, "sounding")
+  (left, right) = (sounding.keys()[0], sounding.keys()[sounding.size - 1])
+  top = sounding.values().max() else 0
+  expect tab.attribute(css(".skyline svg"), "viewBox") == "{left} {-top} {right - left} {top}"
+}
