@@ -1,13 +1,15 @@
 import ./bell { bells, named }
 import ./chord { chord_of }
 
-// The same idea with no tables, steps or rounding: a curve in semitones, and a fine integral.
+// The same idea with no tables or whole numbers: a curve in semitones, read at every quarter of
+// one.
 fn model_height(bell: Bell, pitch: F64) -> F64 {
   var total = 0.0
   for (ratio, strength) in [
     (1.0, 100.0), (2.0, 42.0), (3.0, 80.0), (4.0, 16.0), (5.04, 24.0), (6.0, 18.0),
   ] {
-    distance = (pitch - F64(bell.pitch) - 12.0 * ratio.log2()) / 1.5
+    peak = F64(bell.pitch) + (48.0 * ratio.log2()).round() / 4.0
+    distance = (pitch - peak) / 1.5
     if distance.abs() < 1.0 { total += strength * (1.0 - distance * distance).powi(2) }
   }
 
@@ -16,8 +18,8 @@ fn model_height(bell: Bell, pitch: F64) -> F64 {
 
 fn model_overlap(bell: Bell, rest: [Bell]) -> F64 {
   var whole = 0.0, covered = 0.0
-  for tenth in -20..340 {
-    pitch = F64(bell.pitch) + F64(tenth) / 10.0
+  for quarter in -8..136 {
+    pitch = F64(bell.pitch) + F64(quarter) / 4.0
     var cover = 0.0
     for other in rest { cover += model_height(other, pitch) }
     whole += model_height(bell, pitch)
@@ -29,7 +31,12 @@ fn model_overlap(bell: Bell, rest: [Bell]) -> F64 {
 
 test "the overlap agrees with a plain model, but for rounding" (bell: Bell, others: List<Bell>) {
   rest = others[..min(others.size, 6)]
-  expect F64(overlap(bell, rest)).is_near(model_overlap(bell, rest) - 0.5, 1.5)
+  expect F64(overlap(bell, rest)).is_near(model_overlap(bell, rest) - 0.5, 1.0)
+}
+
+test "the overlap agrees with the model under the steepest cover" {
+  rest = bells("C4 C4 C4 C4 C4 C4")
+  expect overlap(named("D4"), rest) == 21 and model_overlap(named("D4"), rest).floor() == 21.0
 }
 
 test "nothing covers for a bell that rings alone, and its twin covers it all" (bell: Bell) {
