@@ -2,7 +2,7 @@
 import ./bell { Bell }
 import ./composer { compose }
 import ./level { Level }
-import ./overlap { Percent }
+import ./overlap { Percent, overlap_in }
 import ./round { Round }
 
 pub const round_count = 8
@@ -13,7 +13,18 @@ pub fn Answer.is_right(self) -> Bool { @guess == @round.missing }
 
 // The better a bell was hidden, the more it's worth to find it.
 pub fn Answer.points(self) -> Percent {
+  claim result == worth(self)
+
   if @is_right() { @round.overlap() } else { 0 }
+}
+
+// The rule for scoring, for claims to use. It's kept apart from the code that it judges.
+spec fn worth(answer: Answer) -> Int {
+  if answer.guess == answer.round.missing {
+    overlap_in(answer.round.chord, answer.guess)
+  } else {
+    0
+  }
 }
 
 pub fn Answer.next_level(self) -> Level {
@@ -31,22 +42,63 @@ pub type Rehearsal {
 }
   claim 1 <= @number <= round_count
   claim @answers.size == @number - 1 or @answers.size == @number
+  // An answer goes on record with the round that's being played, and names one of its bells.
+  claim if @answers.size == @number { @answers[@number - 1].round == @round }
+  claim every answer in @answers { answer.round.chord.bells.has(answer.guess) }
+  // Each round's level follows from the answer before it.
+  claim every i in 1..@answers.size { @answers[i].round.level == @answers[i - 1].next_level() }
+  claim if @number > 1 { @round.level == @answers[@number - 2].next_level() }
+  // No answer is ever changed or taken back, and a round stays until it has been answered.
+  claim every method {
+    @answers.size >= old @answers.size and @answers[..old @answers.size] == old @answers
+  }
+  claim every method {
+    if old @answers.size < old @number { @round == old @round and @number == old @number }
+  }
 
 pub fn Rehearsal.new(level: Level, seed: Int) -> Rehearsal {
+  claim result.round.level == level and result.number == 1 and result.answers.is_empty()
+
   Rehearsal { round: compose(level, seed), number: 1, answers: [] }
 }
 
 // The answer to the current round, once it's been given.
-pub fn Rehearsal.answer(self) -> Answer? { @answers.get(@number - 1) }
+pub fn Rehearsal.answer(self) -> Answer? {
+  claim (result is none) == (@answers.size < @number)
+  claim if result is some(answer) { answer == @answers[@number - 1] and answer.round == @round }
 
-pub fn Rehearsal.is_over(self) -> Bool { @answers.size == round_count }
+  @answers.get(@number - 1)
+}
 
-pub fn Rehearsal.score(self) -> Int { @answers.sum(answer => answer.points()) }
+pub fn Rehearsal.is_over(self) -> Bool {
+  claim result == (@number == 8 and @answer() is not none)
 
-pub fn Rehearsal.found_count(self) -> Size { @answers.count(answer => answer.is_right()) }
+  @answers.size == round_count
+}
+
+pub fn Rehearsal.score(self) -> Int {
+  claim result == @answers.sum(worth)
+
+  // A miss neither earns points nor costs any.
+  claim 0 <= result <= 85 * @found_count()
+
+  @answers.sum(answer => answer.points())
+}
+
+pub fn Rehearsal.found_count(self) -> Size {
+  claim result == @answers.count(answer => answer.guess == answer.round.missing)
+
+  @answers.count(answer => answer.is_right())
+}
 
 // The greatest overlap at which a bell was found.
 pub fn Rehearsal.hardest_find(self) -> Percent? {
+  claim (result is none) == @answers.all(answer => not answer.is_right())
+  claim if result is some(hardest) {
+    @answers.any(answer => answer.is_right() and worth(answer) == hardest)
+      and @answers.all(answer => worth(answer) <= hardest)
+  }
+
   @answers.filter(answer => answer.is_right()).map(answer => answer.round.overlap()).max()
 }
 
