@@ -8,11 +8,19 @@ import ./keys
 import ./playback
 import ./playing { Playing }
 import ./progress { Progress }
+import ./rehearsal { Rehearsal }
 import ./results { Results }
 import ./speaker { BrowserSpeaker, Speaker }
 import ./welcome { Welcome }
 
 with Speaker = BrowserSpeaker {}
+
+// Only the score of a finished rehearsal can become the best score.
+claim before best.record(points) {
+  any Rehearsal.score(played) returned total { total == points and played.is_over() }
+}
+
+claim never uses Storage.set except [best.record]
 
 view Page() {
   <main class="page" on.keydown={keys.press(event)}>

@@ -63,6 +63,22 @@ test "a worse rehearsal leaves the best score alone, and the next starts afresh"
   expect tab.is_visible("Chord 1 of 8") and tab.count(css(".missed")) == 0
 }
 
+test "a best score that another tab sets meanwhile stands, unless it's beaten" {
+  tab = started(level: "tucked")
+  score = play_through(tab, [true; 7]).sum(points)
+  tab.click("Next chord")
+  wrong = listen().second[0]
+
+  // This tab isn't told, as when both finish at the same moment.
+  rival = score + each(-1, 0, 1)
+  tab.store(:local, "best", "\{\"score\":{rival}}", is_heard: false)
+  answer(tab, wrong)
+  tab.click("See how you did")
+  expect tab.is_visible("New best score!") == (rival < score)
+  tab.reload()
+  expect tab.is_visible("Best score: {max(score, rival)}")
+}
+
 test "a round can be reviewed, even after the table is sorted" {
   tab = started(level: "buried")
   played = play_through(tab, [false; 8])
