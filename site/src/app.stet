@@ -11,9 +11,23 @@ import ./progress { Progress }
 import ./rehearsal { Rehearsal }
 import ./results { Results }
 import ./speaker { BrowserSpeaker, Speaker }
+import ./strike
 import ./welcome { Welcome }
 
 with Speaker = BrowserSpeaker {}
+
+// Whatever sounds is one bell alone, or a chord of a hearing that was made for this playing, or
+// else was asked for when there was no answer to give away.
+claim before Speaker.play(sound) {
+  sound.bells.size == 1
+    or (any strike.hearing(_, _) returned made { sound == made.first or sound == made.second })
+    or game.is_awaiting_answer returned false
+}
+
+// A hearing's roll is a new one, from among all 72 pairs of loudnesses.
+claim before strike.hearing(_, roll) {
+  any Random.below(choices) returned rolled { choices == 72 and rolled == roll }
+}
 
 // Only the score of a finished rehearsal can become the best score.
 claim before best.record(points) {

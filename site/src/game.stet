@@ -2,6 +2,7 @@
 import widgets/dialog
 import ./bell { Bell }
 import ./best
+import ./chord { Chord }
 import ./level { Level }
 import ./loudness { dynamics_count }
 import ./playback
@@ -39,6 +40,17 @@ pub fn replay(which: Replay) {
     :first => playback.play_first(new_hearing(round))
     :second => playback.play_second(new_hearing(round))
   }
+}
+
+// Two chords at one loudness would be a clue, so they wait until the round has been answered.
+pub fn compare(chord: Chord, bell: Bell) {
+  if not is_awaiting_answer() { playback.compare(chord, bell) }
+}
+
+fn is_awaiting_answer() -> Bool {
+  claim result == (@rehearsal is some(current) and current.answers.size < current.number)
+
+  @rehearsal is some(current) and current.answer() is none
 }
 
 // The main button gives the answer, and then goes on to whatever is next.

@@ -3,8 +3,8 @@ import icons { Icon }
 import ./bell { Bell, Tone }
 import ./chord { Chord }
 import ./cover { best_cover, clearest_tone }
+import ./game
 import ./overlap { overlap_in }
-import ./playback
 import ./skyline { Skyline }
 
 // It's never told which bell is missing, so it can't give that away.
@@ -33,7 +33,7 @@ pub view Gap(chord: Chord, bell: Bell) {
         <li class="covered">"covered"</li>
         <li class="others">"other bells"</li>
       </ul>
-      <button class="small" on.click={playback.compare(chord, bell)}>
+      <button class="small" on.click={game.compare(chord, bell)}>
         <Icon name={icons.volume_2}/>"With and without {bell.name()}"
       </button>
     </header>
