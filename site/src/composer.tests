@@ -51,3 +51,56 @@ test "the missing bell isn't always in the same place" {
 
   expect Set.of(places).size >= 3
 }
+
+fn many_rounds(level: Level) -> List<Round> { List.filled_by(1500, seed => compose(level, seed)) }
+
+// The bells that the level's band leaves open, from low to high.
+fn suspects(round: Round) -> List<Bell> {
+  round.chord.bells.filter(
+    bell => round.level.least <= overlap_in(round.chord, bell) <= round.level.most
+  )
+}
+
+// A guesser lines up a round's suspects, and always picks the same place. This expects no place to
+// do better or worse than luck, to within four standard deviations.
+fn expect_only_luck(rounds: [Round], line_up: fn(Round) -> List<Bell>) {
+  var surplus = [0.0; 7], variance = [0.0; 7]
+  for round in rounds {
+    line = line_up(round)
+    chance = 1.0 / F64(line.size)
+    for place, bell in line {
+      surplus[place] += (if bell == round.missing { 1.0 } else { 0.0 }) - chance
+      variance[place] += chance * (1.0 - chance)
+    }
+  }
+
+  for place in 0..7 { expect surplus[place].abs() <= 4.0 * variance[place].sqrt() }
+}
+
+test "the bells in the band are equally likely to be missing, by pitch, overlap or note" {
+  set_time_limit(120s)
+  rounds = many_rounds(each(Level.all))
+  expect_only_luck(rounds, round => suspects(round))
+  expect_only_luck(rounds, round => suspects(round).reversed())
+  expect_only_luck(
+    rounds,
+    round => suspects(round).sorted_by(bell => overlap_in(round.chord, bell)),
+  )
+  expect_only_luck(rounds, round => suspects(round).sorted_by(bell => bell.note()))
+}
+
+// README.md gives these figures.
+test "how often a guess by the band alone is right" {
+  set_time_limit(120s)
+  (level, percent) = each(
+    (Level.open, 38.0),
+    (Level.shaded, 38.0),
+    (Level.tucked, 47.0),
+    (Level.hidden, 48.0),
+    (Level.buried, 50.0),
+  )
+  rounds = many_rounds(level)
+  var right = 0.0
+  for round in rounds { right += 1.0 / F64(suspects(round).size) }
+  expect (100.0 * right / F64(rounds.size)).is_near(percent, 1.0)
+}

@@ -8,7 +8,7 @@ pub type Round { pub readonly level: Level, pub readonly chord: Chord, pub reado
   claim @chord.bells.has(@missing) and @chord.bells.size == @level.bell_count
   claim @level.least <= overlap_in(@chord, @missing) <= @level.most
   claim if Int(@level) >= 2 { has_easier_outer_bells(@chord, @level) }
-  // Another bell would suit the level too, so nobody can tell the answer without listening.
+  // Another bell would suit the level too, so the level alone never settles the answer.
   claim any decoy in @chord.bells {
     decoy != @missing and @level.least <= overlap_in(@chord, decoy) <= @level.most
   }
@@ -17,8 +17,23 @@ fn has_easier_outer_bells(chord: Chord, level: Level) -> Bool {
   chord.bells.all(bell => not chord.is_outer(bell) or overlap_in(chord, bell) < level.least)
 }
 
+// Whether the level's band points to this bell as one that could be missing.
+spec fn is_suspect(level: Level, chord: Chord, bell: Bell) -> Bool {
+  chord.bells.has(bell) and level.least <= overlap_in(chord, bell) <= level.most
+}
+
+// Whether a chord can be used at this level, whichever bell is to be missing from it.
+spec fn suits(level: Level, chord: Chord) -> Bool {
+  (lowest, highest) = (chord.bells[0], chord.bells[chord.bells.size - 1])
+  chord.bells.size == level.bell_count
+    and (Int(level) < 2 or max(overlap_in(chord, lowest), overlap_in(chord, highest)) < level.least)
+}
+
 // Returns none unless the chord and its missing bell make a fair puzzle at this level.
 pub fn Round.of(level: Level, chord: Chord, missing: Bell) -> Round? {
+  spec has_decoy = any decoy in chord.bells { decoy != missing and is_suspect(level, chord, decoy) }
+  claim (result is not none)
+    == (suits(level, chord) and is_suspect(level, chord, missing) and has_decoy)
   claim if result is some(round) {
     round.level == level and round.chord == chord and round.missing == missing
   }
@@ -56,5 +71,15 @@ pub proof fn outer_bells_are_only_missed_in_easy_rounds(round: Round) {
   spec bells = round.chord.bells
   claim if round.missing == bells[0] or round.missing == bells[bells.size - 1] {
     round.overlap() < 40 and Int(round.level) < 2
+  }
+}
+
+// Every bell in the band makes a fair round of the same chord. So knowing the rules doesn't narrow
+// the answer any further than the band does, and always leaves at least two bells.
+pub proof fn any_suspect_could_be_missing(round: Round, bell: Bell) {
+  claim (Round.of(round.level, round.chord, bell) is not none)
+    == is_suspect(round.level, round.chord, bell)
+  claim any other in round.chord.bells {
+    other != round.missing and Round.of(round.level, round.chord, other) is not none
   }
 }
