@@ -1,6 +1,7 @@
 import ./bell { bells, named }
 import ./composer { compose }
 import ./level { Level }
+import ./spectrum { height, note_step, tone_step }
 
 fn decibels(samples: [F32]) -> F64 {
   var power = 0.0
@@ -18,6 +19,58 @@ fn amount_of(hertz: F64, samples: [F32]) -> F64 {
   }
 
   x.hypot(y)
+}
+
+// The samples in slices of a twentieth of a second, each faded in and out so that its tones can be
+// told apart.
+const slice_size = 2205
+
+fn slices(samples: [F32]) -> List<List<F32>> {
+  List.filled_by(samples.size / slice_size, slice => List.filled_by(slice_size, i => {
+    fade = 0.5 - 0.5 * (tau * F64(i) / F64(slice_size)).cos()
+    F32(fade * F64(samples[slice * slice_size + i]))
+  }))
+}
+
+// The share of a sound's energy that's at one frequency, over the whole of its ring.
+fn share_at(hertz: F64, sound: [List<F32>]) -> F64 {
+  var part = 0.0, whole = 0.0
+  for slice in sound {
+    part += amount_of(hertz, slice).powi(2) * 3.0 / F64(slice_size)
+    for sample in slice { whole += F64(sample).powi(2) }
+  }
+
+  part / whole
+}
+
+test "every bell's sound has the tones of its picture, at their pitches and heights, and no others" {
+  bell = Bell { pitch: each(60..=96) }
+  sound = slices(render(Strike { bells: [bell], softening: 0 }))
+  shares = Tone.all.map(tone => share_at(bell.hertz() * tone.ratio, sound))
+  expect math.sum(shares).is_near(1.0, 0.001)
+
+  for i, tone in Tone.all {
+    semitones = F64(tone_step(bell, tone) - note_step(bell)) / 4.0
+    expect semitones.is_near(12.0 * tone.ratio.log2(), 0.125)
+
+    // The note rings longest, so the damping takes a little more from it than from the others.
+    drawn = F64(height(bell, tone_step(bell, tone))) / F64(height(bell, note_step(bell)))
+    expect ((shares[i] / shares[0]).sqrt() / drawn).is_near(1.0, 0.035)
+  }
+}
+
+// The overlap adds up the bells' hills, and counts each bell alike.
+test "a chord's sound is just its bells' sounds, in equal parts" {
+  round = compose(each(Level.all), each(0..4))
+  bells = each(round.chord.bells, round.second_chord())
+  chord = render(Strike { bells, softening: 0 }).map(sample => F64(sample))
+  var mix = List.filled(chord.size, 0.0)
+  for bell in bells {
+    for i, sample in render(Strike { bells: [bell], softening: 0 }) { mix[i] += F64(sample) }
+  }
+
+  likeness = math.dot(chord, mix) / (math.dot(chord, chord) * math.dot(mix, mix)).sqrt()
+  expect likeness > 0.99999
 }
 
 test "a bell sounds its note and its overtones, and nothing between them" {
