@@ -104,3 +104,47 @@ test "how often a guess by the band alone is right" {
   for round in rounds { right += 1.0 / F64(suspects(round).size) }
   expect (100.0 * right / F64(rounds.size)).is_near(percent, 1.0)
 }
+
+// Every way to take one item from each list.
+fn combinations(lists: [List<Int>]) -> List<List<Int>> {
+  first = lists.first() else return [[]]
+  combinations(lists[1..]).flat_map(rest => first.map(item => [item] + rest))
+}
+
+// Every set of notes that a chord of this size can be made from.
+fn every_harmony(count: Int) -> Set<List<Int>> {
+  var harmonies = Set<List<Int>>()
+  for colors in combinations(List.filled(count - 3, color_degrees[..])) {
+    if Set.of(colors).size < colors.size { continue }
+    for key in keys {
+      for root in root_degrees {
+        notes = ([0, 2, 4] + colors).map(degree => (key + major_scale[(root + degree) % 7]) % 12)
+        harmonies.add(notes.sorted())
+      }
+    }
+  }
+
+  harmonies
+}
+
+// Every round that `compose` can give at a level, found by trying each voicing of each harmony.
+pub fn every_round(level: Level) -> List<Round> {
+  var rounds = List<Round>()
+  for notes in every_harmony(level.bell_count) {
+    for pitches in combinations(notes.map(note => [60 + note, 72 + note, 84 + note])) {
+      bells = pitches.sorted().map(pitch => Bell { pitch })
+      if has_clash(bells) { continue }
+      chord = Chord.of(bells) else panic("a note is doubled")
+      rounds.extend(bells.filter_map(missing => Round.of(level, chord, missing)))
+    }
+  }
+
+  rounds
+}
+
+test "the list of every round has all that are composed" {
+  set_time_limit(120s)
+  level = each(Level.all)
+  listed = Set.of(every_round(level).map(round => (round.chord.bells, round.missing)))
+  for round in many_rounds(level) { expect listed.has((round.chord.bells, round.missing)) }
+}
