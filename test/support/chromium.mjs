@@ -71,8 +71,12 @@ export async function withSite({ prepare, seconds }, play) {
 
   // Chromium won't start its sandbox as root. It loads nothing but this site.
   if (process.getuid?.() === 0) flags.push("--no-sandbox");
-  const browser = spawn(chromium, flags, { stdio: ["ignore", "ignore", "ignore", "pipe", "pipe"] });
-  const closed = once(browser, "exit");
+  const browser = spawn(chromium, flags, { stdio: ["ignore", "ignore", "pipe", "pipe", "pipe"] });
+
+  // Its helpers outlive it for a moment, and go on writing to the profile. They share its standard
+  // error, so that closes only once they've all gone.
+  browser.stderr.resume();
+  const closed = once(browser, "close");
   const deadline = sleep(1000 * seconds, null, { ref: false })
     .then(() => assert.fail("the script took too long"));
   try {
