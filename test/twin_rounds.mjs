@@ -1,0 +1,152 @@
+#!/usr/bin/env node
+// Two rounds that differ only in their missing bell have to look the same until the answer is given.
+// This plays the built site until it has met such twins at every level, and compares their whole
+// documents, moment by moment. A page test could only ask about the attributes that it names.
+import assert from "node:assert/strict";
+import { withSite } from "./support/chromium.mjs";
+
+// This runs in the page, and adds `findTwins`. It takes away the sound and takes over the clock, so
+// that a round is over in a moment, and it makes the random numbers the same on each run.
+function prepare() {
+  delete window.AudioContext;
+
+  let seed = 1;
+  crypto.getRandomValues = words => {
+    for (let i = 0; i < words.length; i++) {
+      seed ^= seed << 13;
+      seed ^= seed >>> 17;
+      words[i] = seed ^= seed << 5;
+    }
+
+    return words;
+  };
+
+  let now = 0, timerCount = 0;
+  const timers = new Map();
+  performance.now = () => now;
+  window.clearTimeout = window.cancelAnimationFrame = id => timers.delete(id);
+  window.requestAnimationFrame = run => setTimeout(() => run(now), 16);
+  window.setTimeout = (run, delay = 0) => {
+    timers.set(++timerCount, { run, due: now + delay });
+    return timerCount;
+  };
+
+  const all = selector => [...document.querySelectorAll(selector)];
+  const bells = () => all(".ringer .name").map(name => name.textContent);
+
+  // What the page has shown and kept since the round began, after each press and each timer.
+  let moments = [], began = 0;
+  async function look() {
+    for (let turn = 0; turn < 20; turn++) await null;
+    const focus = all("*").indexOf(document.activeElement);
+    const kept = JSON.stringify([location.href, localStorage, sessionStorage]);
+    moments.push(`${now - began} ms, focus ${focus}, ${kept} ${document.documentElement.outerHTML}`);
+  }
+
+  async function wait(ms) {
+    const end = now + ms;
+    for (;;) {
+      const [id, timer] = [...timers].sort((a, b) => a[1].due - b[1].due)[0] ?? [];
+      if (!timer || timer.due > end) break;
+      timers.delete(id);
+      now = timer.due;
+      timer.run();
+      await look();
+    }
+
+    now = end;
+  }
+
+  async function press(label, ms = 0) {
+    all("button").find(it => (it.ariaLabel ?? it.textContent.trim()) === label).click();
+    await look();
+    await wait(ms);
+  }
+
+  async function beginRound(label) {
+    [moments, began] = [[], now];
+    await press(label, 5000);
+  }
+
+  // Answers with the highest bell, and returns the one that was missing.
+  async function answer() {
+    await press(`Ring ${bells().at(-1)}`);
+    await press(`${bells().at(-1)} was missing`, 1000);
+    return document.querySelector(".ringer:has(.wilfred) .name").textContent;
+  }
+
+  async function tryEverything() {
+    for (const replay of ["Hear both", "First chord", "Second chord"]) await press(replay, 5000);
+    await press("How it works");
+    await press("Close");
+    for (const bell of bells()) {
+      await press(`Ring ${bell}`, 2500);
+      await press("Second chord", 500);
+    }
+
+    await press("Hear both", 5000);
+    return [...moments];
+  }
+
+  async function startRehearsal(level) {
+    const select = document.querySelector("select");
+    select.value = level;
+    for (const type of ["input", "change"]) select.dispatchEvent(new Event(type, { bubbles: true }));
+    await beginRound("Start the rehearsal");
+  }
+
+  async function leave() {
+    await press("Start over", 500);
+    if (document.querySelector("dialog[open]")) await press("Leave", 500);
+  }
+
+  // The documents are large, so this keeps just the first tag at which two rounds part.
+  function compare(one, other) {
+    const [ours, theirs] = [one, other].map(round => [...round.moments.join("").split(/(?=<)/), ""]);
+    const at = ours.findIndex((tag, i) => tag !== theirs[i]);
+    return {
+      title: `${one.chord}, without ${one.missing} and without ${other.missing}`,
+      difference: at < 0 ? [] : [ours[at], theirs[at]],
+      headlines: [...new Set(one.moments.map(moment => moment.match(/<h2[^>]*>([^<]*)/)[1]))],
+    };
+  }
+
+  // Plays the first 30 chords that come up, and then only those that come up again. A second round
+  // counts only after a miss, so that twins have the same score.
+  window.findTwins = async ({ level, isSecondRound, count }) => {
+    const played = new Map(), twins = [];
+    for (; twins.length < count; await leave()) {
+      await startRehearsal(level);
+      if (isSecondRound) {
+        if ((await answer()) === bells().at(-1)) continue;
+        await beginRound("Next chord");
+      }
+
+      const chord = bells().join(" "), earlier = played.get(chord);
+      if (!earlier && played.size >= 30) continue;
+      const round = { chord, moments: await tryEverything(), missing: await answer() };
+      if (earlier && earlier.missing !== round.missing) twins.push(compare(earlier, round));
+      played.set(chord, round);
+    }
+
+    return twins;
+  };
+}
+
+const searches = [
+  ...["open", "shaded", "tucked", "hidden", "buried"].map(level => ({ level, count: 3 })),
+  { level: "open", isSecondRound: true, count: 3 },
+];
+
+await withSite({ prepare, seconds: 300 }, async ({ run }) => {
+  for (const search of searches) {
+    for (const twins of await run(`findTwins(${JSON.stringify(search)})`)) {
+      assert.deepEqual(twins.difference, [], `${twins.title}:\n${twins.difference.join("\n")}`);
+
+      // If the page stopped following this script's clock, there would be little to compare.
+      assert.deepEqual(twins.headlines, [
+        "The full chord", "And again, in the dark", "Which bell was missing?", "How it works",
+      ]);
+    }
+  }
+});
