@@ -1,5 +1,7 @@
 import ./bell { bells, named }
 import ./chord { chord_of }
+import ./composer { compose }
+import ./level { Level }
 
 // The same idea with no tables or whole numbers: a curve in semitones, read at every quarter of
 // one.
@@ -32,6 +34,15 @@ fn model_overlap(bell: Bell, rest: [Bell]) -> F64 {
 test "the overlap agrees with a plain model, but for rounding" (bell: Bell, others: List<Bell>) {
   rest = others[..min(others.size, 6)]
   expect F64(overlap(bell, rest)).is_near(model_overlap(bell, rest) - 0.5, 1.0)
+}
+
+// The claims about levels, the ranking and the score all take `overlap_in` on trust.
+test "in a real round, each bell's overlap agrees with the model" (level: Level, seed: Int) {
+  chord = compose(level, seed).chord
+  for bell in chord.bells {
+    rest = chord.bells.filter(other => other != bell)
+    expect F64(overlap_in(chord, bell)).is_near(model_overlap(bell, rest) - 0.5, 1.0)
+  }
 }
 
 test "the overlap agrees with the model under the steepest cover" {

@@ -64,6 +64,20 @@ test "the answer is the last bell that was rung, and a wrong one is put right" {
   expect headline(tab) == "It was {chords.missing()}, not {chords.second[0]}."
 }
 
+test "each round has a new chord, even where the level stays the same" {
+  (level, is_right) = each(("open", false), ("buried", true))
+  tab = started(level: level)
+  var played = Set<List<Text>>()
+  for number in 1..=8 {
+    if number > 1 { tab.click("Next chord") }
+    chords = listen()
+    played.add(chords.first)
+    answer(tab, if is_right { chords.missing() } else { chords.second[0] })
+  }
+
+  expect played.size >= 7
+}
+
 test "a double click on the answer doesn't skip past it" {
   tab = started()
   missing = listen().missing()

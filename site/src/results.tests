@@ -96,6 +96,21 @@ test "a round can be reviewed, even after the table is sorted" {
   expect last_heard().size == 6 and tab.count(role(:dialog)) == 0
 }
 
+test "a review rings any of its bells, and the round's keys rest once it's over" {
+  tab = started()
+  played = play_through(tab, [true; 8])
+  tab.click("See how you did")
+  expect tab.is_visible("Wilfred has nowhere left to hide.")
+  before = heard().size
+  for key in ["1", "b", "f", "s"] { tab.press(key) }
+  expect heard().size == before
+
+  tab.click("Review chord 3")
+  other = tab.texts(css(".omissions b")).filter(name => name != played[2].missing)[0]
+  tab.click(css(".omissions b", text: other))
+  expect last_heard() == [other] and tab.is_visible("The gap that {other} leaves")
+}
+
 test "starting over in the middle of the first chord silences the choir, and frees the bells" {
   tab = started()
   wait(1s)
