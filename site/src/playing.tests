@@ -75,7 +75,7 @@ test "each round has a new chord, even where the level stays the same" {
     answer(tab, if is_right { chords.missing() } else { chords.second[0] })
   }
 
-  expect played.size >= 7
+  expect played.size == 8
 }
 
 test "a double click on the answer doesn't skip past it" {

@@ -31,3 +31,14 @@ test "a round can't be skipped, or answered with a bell that isn't in it" {
   rehearsal.move_on(1)
   expect rehearsal == Rehearsal(:open, 0)
 }
+
+test "a listener who stays at the first level is given eight different chords" {
+  first_seed = 8 * each(0..50)
+  var rehearsal = Rehearsal(:open, first_seed)
+  for later in 1..=8 {
+    rehearsal.guess(wrong_bell(rehearsal.round))
+    rehearsal.move_on(first_seed + later)
+  }
+
+  expect Set.of(rehearsal.answers.map(answer => answer.round.chord.bells)).size == 8
+}
