@@ -45,6 +45,11 @@ pub type Rehearsal {
   // An answer goes on record with the round that's being played, and names one of its bells.
   claim if @answers.size == @number { @answers[@number - 1].round == @round }
   claim every answer in @answers { answer.round.chord.bells.has(answer.guess) }
+  // No chord comes up twice, so nobody is asked about one whose ranking they've just been shown.
+  claim every earlier in 0..@number - 1 { @answers[earlier].round.chord != @round.chord }
+  claim every later in 0..@answers.size {
+    every earlier in 0..later { @answers[earlier].round.chord != @answers[later].round.chord }
+  }
   // Each round's level follows from the answer before it.
   claim every i in 1..@answers.size { @answers[i].round.level == @answers[i - 1].next_level() }
   claim if @number > 1 { @round.level == @answers[@number - 2].next_level() }
