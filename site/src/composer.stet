@@ -16,13 +16,13 @@ const root_degrees = [0, 1, 3, 5]
 // The degrees above its root that a chord may add to its third and fifth.
 const color_degrees = [1, 3, 5, 6]
 
-// Tries chords until one hides a bell as well as the level asks.
-pub fn compose(level: Level, seed: Int) -> Round {
-  claim result.level == level
+// Tries chords until one hides a bell as well as the level asks, and hasn't been played already.
+pub fn compose(level: Level, seed: Int, played: [Chord] = []) -> Round {
+  claim result.level == level and not played.has(result.chord)
 
   var rng = random.new(seed)
   loop {
-    if propose(level, edit rng) is some(round) { return round }
+    if propose(level, edit rng) is some(round) and not played.has(round.chord) { return round }
   }
 }
 

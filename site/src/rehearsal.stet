@@ -132,6 +132,6 @@ pub fn Rehearsal.move_on(edit self, seed: Int) {
 
   answer = @answer() else return
   if @is_over() { return }
-  @round = compose(answer.next_level(), seed)
+  @round = compose(answer.next_level(), seed, played: @answers.map(given => given.round.chord))
   @number += 1
 }
