@@ -134,6 +134,23 @@ test "starting over asks before it throws away answers" {
   expect tab.is_visible("Start the rehearsal") and tab.stored(:local, "best") is none
 }
 
+test "starting over after the last answer asks before it throws away the results" {
+  tab = started()
+  _ = play_through(tab, [true; 8])
+  tab.click("Start over")
+  expect tab.has_text(css("dialog"), "You won't see its results.")
+  tab.click("Stay")
+  tab.click("See how you did")
+  expect tab.texts(css(".finale dd"))[1] == "8 of 8"
+}
+
+test "a reload asks before it throws away answers" {
+  tab = started()
+  _ = play_through(tab, [true])
+  tab.reload()
+  expect tab.browser_messages() == ["Leave site?"]
+}
+
 test "a damaged best score counts as none" {
   tab = open_tab("/")
   tab.store(:local, "best", each("nonsense", `{"score":-5}`))
