@@ -151,6 +151,31 @@ test "a reload asks before it throws away answers" {
   expect tab.browser_messages() == ["Leave site?"]
 }
 
+test "every way out asks first just when there are answers whose results haven't been shown" {
+  (answer_count, next_step) =
+    each((0, ""), (1, ""), (1, "Next chord"), (7, "Next chord"), (8, ""), (8, "See how you did"))
+  tab = started()
+  _ = play_through(tab, List.filled(answer_count, false))
+  if next_step != "" { tab.click(next_step) }
+
+  is_on_results = next_step == "See how you did"
+  if each(false, true) {
+    tab.reload()
+  } else {
+    tab.click(if is_on_results { "Rehearse again" } else { "Start over" })
+  }
+
+  questions = tab.browser_messages().size + tab.count(css("dialog"))
+  expect questions == (if answer_count > 0 and not is_on_results { 1 } else { 0 })
+  if tab.count(css("dialog")) > 0 { tab.click("Leave") }
+  expect tab.is_visible("Start the rehearsal")
+
+  // There's nothing left to lose.
+  before = tab.browser_messages().size
+  tab.reload()
+  expect tab.browser_messages().size == before
+}
+
 test "a damaged best score counts as none" {
   tab = open_tab("/")
   tab.store(:local, "best", each("nonsense", `{"score":-5}`))
