@@ -38,9 +38,7 @@ claim never uses Storage.set except [best.record]
 
 // Answers are thrown away only once their results have been shown, or if the listener agrees.
 claim before game.leave() {
-  dialog.confirm returned true
-    or game.shows_results
-    or game.rehearsal?.answers.is_empty() != false
+  dialog.confirm returned true or game.shows_results or game.rehearsal?.answers.is_empty() != false
 }
 
 view Page() {

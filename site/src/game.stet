@@ -1,4 +1,5 @@
 // The rehearsal that's under way, and all that a listener can do in it.
+import router
 import widgets/dialog
 import ./bell { Bell }
 import ./best
@@ -9,6 +10,8 @@ import ./playback
 import ./rehearsal { Rehearsal }
 import ./round { Round }
 import ./strike { Hearing, hearing }
+
+const leaving_question = "Leave this rehearsal?"
 
 // It's none until the listener starts.
 pub var rehearsal: Rehearsal? = none
@@ -68,23 +71,31 @@ pub fn go_on() {
   }
 }
 
-pub fn leave() {
-  playback.stop()
-  @rehearsal = none
-  @shows_results = false
-}
+live has_answers_to_lose =
+  @rehearsal is some(current) and not current.answers.is_empty() and not @shows_results
 
-// Asks first, if there are answers that would be lost.
 pub action ask_to_leave() {
   skip if running
 
-  current = @rehearsal else return
-  if current.answers.is_empty() or current.is_over() or await confirm_leaving() { leave() }
+  if not @has_answers_to_lose or await confirm_leaving() { leave() }
+}
+
+task ask_before_reloading {
+  run while @has_answers_to_lose
+
+  await router.ask_before_leaving(leaving_question)
 }
 
 fn confirm_leaving() -> Bool {
-  detail = "Its score won't count."
-  await dialog.confirm("Leave this rehearsal?", detail: detail, accept: "Leave", decline: "Stay")
+  is_scored = @rehearsal is some(current) and current.is_over()
+  detail = if is_scored { "You won't see its results." } else { "Its score won't count." }
+  await dialog.confirm(leaving_question, detail: detail, accept: "Leave", decline: "Stay")
+}
+
+fn leave() {
+  playback.stop()
+  @rehearsal = none
+  @shows_results = false
 }
 
 fn show_results() {

@@ -43,6 +43,7 @@ test "the first hearing has new loudnesses in each later round" {
     }
 
     tab.click("Start over")
+    tab.click("Leave")
     tab.click("Start the rehearsal")
   }
 

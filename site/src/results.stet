@@ -32,7 +32,7 @@ pub view Results(rehearsal: Rehearsal) {
     <h2 tabindex="-1" autofocus>{remark(rehearsal.found_count())}</h2>
     <Figures rehearsal={rehearsal}/>
     <div class="controls">
-      <button class="primary" on.click={game.leave()}>"Rehearse again"</button>
+      <button class="primary" on.click={game.ask_to_leave()}>"Rehearse again"</button>
     </div>
   </section>
   <Rounds answers={rehearsal.answers}/>
