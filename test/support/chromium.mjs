@@ -43,7 +43,7 @@ async function openTab(send, address, prepare) {
   const run = async expression => {
     const options = { returnByValue: true, userGesture: true, awaitPromise: true };
     const reply = await tab("Runtime.evaluate", { expression, ...options });
-    if (reply?.exceptionDetails) assert.fail(reply.result.description);
+    if (reply?.exceptionDetails) assert.fail(reply.exceptionDetails.exception.description);
     return reply?.result.value;
   };
   const until = async condition => { while (!(await run(condition))) await sleep(50); };
