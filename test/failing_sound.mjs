@@ -26,31 +26,59 @@ function prepare() {
   }
 
   // Has one of the browser's functions throw, just once, after it has worked `successes` times.
+  // Returns a promise of that moment.
   function breakOnce(path, successes) {
+    const { promise, resolve } = Promise.withResolvers();
     const [type, method] = path.split(".");
     const [owner, name] = method ? [window[type].prototype, method] : [window, type];
     const original = owner[name];
     const trap = use => (...args) => {
       if (successes-- > 0) return use(...args);
       owner[name] = original;
+      resolve();
       throw new DOMException(`${path} failed`, "NotSupportedError");
     };
     owner[name] = new Proxy(original, { apply: trap(Reflect.apply), construct: trap(Reflect.construct) });
+    return promise;
   }
 
-  window.playWithFault = async (path, successes) => {
-    breakOnce(path, successes);
-    await press("Start the rehearsal");
-    await waitFor("Something went wrong");
-    await press("Dismiss");
+  window.playWithFault = async (path, successes, notice) => {
+    await Promise.all([breakOnce(path, successes), press("Start the rehearsal")]);
+    if (notice) await waitFor(notice);
+
+    // A panic in the first chord undoes the press that started it.
+    if (shows("Start the rehearsal")) await press("Start the rehearsal");
 
     await waitFor("Which bell was missing?");
     await press("Ring ");
     await press("was missing");
     await waitFor("Next chord");
+    await press("Start over");
+    await press("Leave");
+    await waitFor("Start the rehearsal");
   };
 }
 
+// What a strike calls, and how many times. Only one that follows another has anything to damp.
+const strikeCalls = [
+  ["BaseAudioContext.createBuffer", 1],
+  ["AudioBuffer.copyToChannel", 1],
+  ["AudioBufferSourceNode", 1],
+  ["GainNode", 1],
+  ["AudioNode.connect", 2],
+  ["AudioBufferSourceNode.start", 1],
+];
+const dampingCalls = ["AudioParam.setValueAtTime", "AudioParam.linearRampToValueAtTime"];
+
 await withSite({ prepare, seconds: 120 }, async ({ run }) => {
-  await run(`playWithFault("BaseAudioContext.createBuffer", 1)`);
+  const play = (...fault) => run(`playWithFault(...${JSON.stringify(fault)})`);
+
+  // The page keeps its context once it has one, so this comes first.
+  await play("AudioContext", 0, "This browser can't play sound");
+
+  for (const [path, count] of strikeCalls) {
+    for (let call = 0; call < 2 * count; call++) await play(path, call);
+  }
+
+  for (const path of dampingCalls) await play(path, 0);
 });
