@@ -11,7 +11,11 @@ pub type Part = first_chord | second_chord | aside
 
 data Cue { part: Part, strike: Strike }
 
-var cue: Cue? = none
+// These count only while `play` runs, so they can't be left set if it's stopped or panics.
+var last_cue: Cue? = none
+var is_first_hearing = false
+
+live cue = if play.running { @last_cue } else { none }
 
 pub live part = @cue?.part
 pub live ringing_bells: List<Bell> = @cue?.strike.bells else []
@@ -22,7 +26,7 @@ pub var strike_count = 0
 pub var is_mute = false
 
 // True while a round's chords are played for the first time, which nothing should cut short.
-pub var is_presenting = false
+pub live is_presenting = play.running and @is_first_hearing
 
 pub fn present(hearing: Hearing) { play(both_cues(hearing), is_presentation: true) }
 
@@ -42,8 +46,6 @@ pub fn compare(chord: Chord, bell: Bell) {
 pub fn stop() {
   play.stop()
   Speaker.damp()
-  @cue = none
-  @is_presenting = false
 }
 
 fn both_cues(hearing: Hearing) -> List<Cue> {
@@ -56,15 +58,12 @@ fn both_cues(hearing: Hearing) -> List<Cue> {
 action play(cues: List<Cue>, is_presentation: Bool = false) {
   restart if running
 
-  @is_presenting = is_presentation
+  @is_first_hearing = is_presentation
   for i, next in cues {
     if i > 0 { await sleep(pause_between_chords) }
     @is_mute = not Speaker.play(next.strike)
-    @cue = next
+    @last_cue = next
     @strike_count += 1
     await sleep(ring_time)
   }
-
-  @cue = none
-  @is_presenting = false
 }

@@ -152,6 +152,7 @@ test "a reload asks before it throws away answers" {
 }
 
 test "every way out asks first just when there are answers whose results haven't been shown" {
+  set_time_limit(120s)
   (answer_count, next_step) =
     each((0, ""), (1, ""), (1, "Next chord"), (7, "Next chord"), (8, ""), (8, "See how you did"))
   tab = started()

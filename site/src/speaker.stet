@@ -30,7 +30,10 @@ pub BrowserSpeaker is Speaker {
 
 fn open_audio() -> AudioContext? {
   if @context is none and window.supports("AudioContext") {
-    @context = AudioContext(sample_rate: synth.sample_rate)
+    @context = AudioContext(sample_rate: synth.sample_rate) catch e {
+      Log.line("couldn't open the sound: {e}")
+      return none
+    }
   }
 
   audio = try @context
