@@ -24,6 +24,20 @@ claim before Speaker.play(sound) {
     or game.is_awaiting_answer returned false
 }
 
+// While a round waits for its answer, only its own chords and single bells can start, and the
+// second chord is marked as such, which is what keeps the stage dark.
+claim before playback.play(cues, _) {
+  if game.rehearsal is some(current) and current.answers.size < current.number {
+    every cue in cues {
+      match cue.part {
+        :first_chord => cue.strike.bells == current.round.chord.bells
+        :second_chord => cue.strike.bells == current.round.second_chord()
+        :aside => cue.strike.bells.size == 1
+      }
+    }
+  }
+}
+
 // A hearing's roll is a new one, from among all 72 pairs of loudnesses.
 claim before strike.hearing(_, roll) {
   any Random.below(choices) returned rolled { choices == 72 and rolled == roll }
