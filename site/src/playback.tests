@@ -1,4 +1,4 @@
-import test_tabs { BrowserTab, open_tab, wait }
+import test_tabs { BrowserTab, css, open_tab, wait }
 import ./listener { answer, listen, started }
 import ./speaker { FakeSpeaker, heard, names }
 
@@ -60,6 +60,36 @@ test "a chord that's replayed alone has a new loudness each time, by its button 
   }
 
   expect heard().size == 22 and are_varied(heard()[2..])
+}
+
+// The claims allow any single bell before the answer, even one that gives it away.
+test "in every round, each button and key plays what it names and nothing else" {
+  set_time_limit(120s)
+  is_by_key = each(false, true)
+  tab = started()
+  for number in 1..=8 {
+    before = if number == 1 { 0 } else { heard().size }
+    if number > 1 { tab.click("Next chord") }
+    chords = listen()
+    expect chords.first == tab.texts(css(".ringer .name"))
+
+    var controls: List<(Text, Text, List<List<Text>>)> = [
+      ("Hear both", "b", [chords.first, chords.second]),
+      ("First chord", "f", [chords.first]),
+      ("Second chord", "s", [chords.second]),
+    ]
+    for i, name in chords.first { controls.push(("Ring {name}", "{i + 1}", [[name]])) }
+
+    var expected: List<List<Text>> = [chords.first, chords.second]
+    for (button, key, sounds) in controls {
+      if is_by_key { tab.press(key) } else { tab.click(button) }
+      wait(10s)
+      expected.extend(sounds)
+    }
+
+    expect heard()[before..].map(names) == expected
+    answer(tab, chords.missing())
+  }
 }
 
 // Starts "With and without", and takes a step before its second chord can come in. Returns the
