@@ -17,6 +17,11 @@ pub spec fn has_no_doubling(bells: [Bell]) -> Bool {
   }
 }
 
+// Bells a semitone apart beat against each other, which is ugly and would give the game away.
+pub fn has_clash(bells: [Bell]) -> Bool {
+  bells.any(bell => bells.any(other => other.pitch == bell.pitch + 1))
+}
+
 // Returns none if the bells are too few or too many, are out of order, or double a note.
 pub fn Chord.of(bells: [Bell]) -> Chord? {
   claim (result is not none)

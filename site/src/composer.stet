@@ -1,9 +1,9 @@
 // Builds chords to order. It only proposes them, and Round decides which are fair.
 import random { Rng }
 import ./bell { Bell, lowest_pitch }
-import ./chord { Chord }
+import ./chord { Chord, has_clash }
 import ./level { Level }
-import ./round { Round }
+import ./round { Round, fair_rounds, is_playable }
 
 const major_scale = [0, 2, 4, 5, 7, 9, 11]
 
@@ -26,6 +26,15 @@ pub fn compose(level: Level, seed: Int, played: [Chord] = []) -> Round {
   }
 }
 
+// A new round of a chord that's been played before. Each bell that could be missing is as likely.
+pub fn redraw(chord: Chord, seed: Int) -> Round {
+  proved require is_playable(chord)
+  claim result.chord == chord
+
+  var rng = random.new(seed)
+  pick(fair_rounds(chord), edit rng)
+}
+
 fn propose(level: Level, edit rng: Rng) -> Round? {
   bells = spread(choose_notes(level.bell_count, edit rng), edit rng)
   if has_clash(bells) { return none }
@@ -44,11 +53,6 @@ fn choose_notes(count: Int, edit rng: Rng) -> List<Int> {
 fn spread(notes: [Int], edit rng: Rng) -> List<Bell> {
   bells = notes.map(note => Bell { pitch: lowest_pitch + 12 * rng.below(3) + note })
   bells.sorted_by(bell => bell.pitch)
-}
-
-// Bells a semitone apart beat against each other, which is ugly and would give the game away.
-fn has_clash(bells: [Bell]) -> Bool {
-  bells.any(bell => bells.any(other => other.pitch == bell.pitch + 1))
 }
 
 fn pick<T: Copy>(choices: [T], edit rng: Rng) -> T { choices[rng.below(choices.size)] }

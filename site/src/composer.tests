@@ -1,3 +1,5 @@
+import ./bell { named }
+import ./chord { chord_of }
 import ./overlap { overlap_in }
 
 test "every level has its size of chord and its band of overlap" (seed: Int) {
@@ -87,6 +89,20 @@ test "the bells in the band are equally likely to be missing, by pitch, overlap 
     round => suspects(round).sorted_by(bell => overlap_in(round.chord, bell)),
   )
   expect_only_luck(rounds, round => suspects(round).sorted_by(bell => bell.note()))
+}
+
+test "a chord that's drawn again is as likely to miss any bell in the band" {
+  set_time_limit(120s)
+  first = compose(each(Level.all), each(0..3))
+  rounds = List.filled_by(300, seed => redraw(first.chord, seed))
+  expect rounds.all(round => round.level == first.level)
+  expect_only_luck(rounds, round => suspects(round))
+}
+
+test "F4 G4 E♭5 C6 misses G4 and E♭5 about half of the time each, and never the others" {
+  missing = List.filled_by(1000, seed => redraw(chord_of("F4 G4 E♭5 C6"), seed).missing)
+  count = missing.count(bell => bell == named("G4"))
+  expect 450 <= count <= 550 and missing.count(bell => bell == named("E♭5")) == 1000 - count
 }
 
 // README.md gives these figures.

@@ -2,9 +2,11 @@
 // bells' own samples, and only where they're loud enough to matter.
 import math
 import test_tabs { css, open_tab, wait }
-import ./bell { Bell, lowest_pitch }
+import ./bell { Bell, highest_pitch, lowest_pitch }
+import ./chord { Chord }
 import ./composer { every_round }
 import ./level { Level }
+import ./round { Round, fair_rounds }
 import ./speaker { FakeSpeaker, Speaker, heard }
 import ./strike { Strike, steady }
 import ./synth { render }
@@ -60,9 +62,9 @@ fn mixed_peak(strike: Strike, solos: [Solo], floor: F64) -> F64 {
 }
 
 // Each round's two chords at their loudest, and what "With and without" can make of the first.
-fn every_strike(level: Level) -> Set<Strike> {
+fn strikes_of(rounds: [Round]) -> Set<Strike> {
   var strikes = Set<Strike>()
-  for round in every_round(level) {
+  for round in rounds {
     strikes.add(Strike { bells: round.chord.bells, softening: 0 })
     strikes.add(Strike { bells: round.second_chord(), softening: 0 })
     strikes.add(steady(round.chord.bells))
@@ -71,6 +73,8 @@ fn every_strike(level: Level) -> Set<Strike> {
 
   strikes
 }
+
+fn every_strike(level: Level) -> Set<Strike> { strikes_of(every_round(level)) }
 
 test "no chord of any round clips" {
   set_time_limit(120s)
@@ -83,6 +87,38 @@ test "no chord of any round clips" {
 
   expect highest < ceiling
   expect peak_of(wave_of(worst else panic("there are no rounds"))).is_near(highest, 0.002)
+}
+
+// Every chord of this size that starts with these bells, and has no clash or doubled note.
+fn every_chord_from(bells: [Bell], size: Int) -> List<Chord> {
+  if bells.size == size { return [Chord.of(bells) else panic("a note is doubled")] }
+
+  var chords = List<Chord>()
+  for pitch in bells[bells.size - 1].pitch + 2..=highest_pitch {
+    if bells.any(bell => bell.note() == pitch % 12) { continue }
+    chords.append(every_chord_from(bells + [Bell { pitch }], size))
+  }
+
+  chords
+}
+
+// A list that's been edited by hand can hold fair chords that the composer would never propose.
+// Moving a chord up doesn't change its overlaps, so each shape is judged once, on C4.
+test "no chord that can be practiced clips" {
+  set_time_limit(300s)
+  solos = every_solo()
+  floor = 0.93
+  for shape in every_chord_from([Bell { pitch: lowest_pitch }], each(Level.all).bell_count) {
+    rounds = fair_rounds(shape)
+    if rounds.is_empty() { continue }
+    strikes = strikes_of(rounds)
+    for rise in 0..=highest_pitch - shape.bells[shape.bells.size - 1].pitch {
+      for strike in strikes {
+        bells = strike.bells.map(bell => Bell { pitch: bell.pitch + rise })
+        expect mixed_peak(Strike { ..strike, bells }, solos, floor) == floor
+      }
+    }
+  }
 }
 
 test "mixing a chord gives the peak that rendering it does" {

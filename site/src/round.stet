@@ -1,11 +1,12 @@
 // One puzzle: a chord, and the bell that's missing from it the second time.
 import ./bell { Bell }
-import ./chord { Chord }
+import ./chord { Chord, fewest_bells, has_clash }
 import ./level { Level }
 import ./overlap { Percent, overlap_in }
 
 pub type Round { pub readonly level: Level, pub readonly chord: Chord, pub readonly missing: Bell }
   claim @chord.bells.has(@missing) and @chord.bells.size == @level.bell_count
+  claim not has_clash(@chord.bells)
   claim @level.least <= overlap_in(@chord, @missing) <= @level.most
   claim if Int(@level) >= 2 { has_easier_outer_bells(@chord, @level) }
   // Another bell would suit the level too, so the level alone never settles the answer.
@@ -26,6 +27,7 @@ spec fn is_suspect(level: Level, chord: Chord, bell: Bell) -> Bool {
 spec fn suits(level: Level, chord: Chord) -> Bool {
   (lowest, highest) = (chord.bells[0], chord.bells[chord.bells.size - 1])
   chord.bells.size == level.bell_count
+    and not has_clash(chord.bells)
     and (Int(level) < 2 or max(overlap_in(chord, lowest), overlap_in(chord, highest)) < level.least)
 }
 
@@ -39,7 +41,7 @@ pub fn Round.of(level: Level, chord: Chord, missing: Bell) -> Round? {
   }
 
   if not chord.bells.has(missing) or not level.allows(overlap_in(chord, missing)) { return none }
-  if chord.bells.size != level.bell_count { return none }
+  if chord.bells.size != level.bell_count or has_clash(chord.bells) { return none }
   if level.spares_outer_bells() and not has_easier_outer_bells(chord, level) { return none }
   if not chord.bells.any(decoy => decoy != missing and level.allows(overlap_in(chord, decoy))) {
     return none
@@ -47,6 +49,22 @@ pub fn Round.of(level: Level, chord: Chord, missing: Bell) -> Round? {
 
   Round { level, chord, missing }
 }
+
+// Each level has its own size of chord.
+fn level_for(chord: Chord) -> Level {
+  claim result.bell_count == chord.bells.size
+
+  Level.all[chord.bells.size - fewest_bells]
+}
+
+// All the rounds that a chord can make, which is one for each bell that could be missing.
+pub fn fair_rounds(chord: Chord) -> List<Round> {
+  claim every round: Round { result.has(round) == (round.chord == chord) }
+
+  chord.bells.filter_map(bell => Round.of(level_for(chord), chord, bell))
+}
+
+pub fn is_playable(chord: Chord) -> Bool { not fair_rounds(chord).is_empty() }
 
 pub fn Round.overlap(self) -> Percent {
   claim @level.least <= result <= @level.most

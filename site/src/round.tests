@@ -28,3 +28,24 @@ test "a hard round is refused if an outer bell is as well covered as the level a
   expect round_of(:tucked, "C4 E4 G4 B4 D5", "G4") is none
   expect round_of(:tucked, "C4 G4 D5 A5 E6", "G4") is not none
 }
+
+test "a round is refused if two of its bells are a semitone apart" {
+  chord = chord_of("C4 G4 E5 F5")
+  expect chord.bells.map(bell => overlap_in(chord, bell)) == [31, 33, 56, 50]
+  expect Round.of(:shaded, chord, named("G4")) is none and not is_playable(chord)
+}
+
+test "a chord makes a round at its own level for each bell in that level's band" {
+  for (names, overlaps, missing, level) in [
+    ("F4 G4 E♭5 C6", [47, 27, 32, 49].list(), "G4 E♭5", Level.shaded),
+    ("C4 G4 E6", [30, 24, 11].list(), "G4 E6", Level.open),
+  ] {
+    chord = chord_of(names)
+    expect chord.bells.map(bell => overlap_in(chord, bell)) == overlaps
+    expect fair_rounds(chord).map(round => round.missing) == bells(missing)
+    expect fair_rounds(chord).all(round => round.level == level)
+  }
+
+  // The overlaps are 44, 14 and 38.
+  expect not is_playable(chord_of("C4 E4 G5"))
+}
