@@ -1,6 +1,7 @@
 #!/usr/bin/env node
 // Makes Web Audio throw in the built site, and sees that the round can still be played. That's a
 // panic in the page, which a page test can't go on from.
+import assert from "node:assert/strict";
 import { withSite } from "./support/chromium.mjs";
 
 // This runs in the page, and adds `playWithFault`. It runs the clock ten times as fast.
@@ -57,6 +58,29 @@ function prepare() {
     await press("Leave");
     await waitFor("Start the rehearsal");
   };
+
+  // Breaks the ring that follows an answer. Returns how many answers were saved for that round.
+  window.answerWithFault = async path => {
+    const count = () => JSON.parse(localStorage.notebook).marks.flat().length;
+    const before = count();
+
+    // The first level's record is nearly full by now, and a full one wouldn't grow.
+    const select = document.querySelector("select");
+    select.value = "shaded";
+    for (const type of ["input", "change"]) select.dispatchEvent(new Event(type, { bubbles: true }));
+    await press("Start the rehearsal");
+    await waitFor("Which bell was missing?");
+    await press("Ring ");
+    await Promise.all([breakOnce(path, 0), press("was missing")]);
+
+    // The panic undoes the answer, so it's given again.
+    if (!shows("Next chord")) await press("was missing");
+    await waitFor("Next chord");
+    await press("Start over");
+    await press("Leave");
+    await waitFor("Start the rehearsal");
+    return count() - before;
+  };
 }
 
 // What a strike calls, and how many times. Only one that follows another has anything to damp.
@@ -81,4 +105,8 @@ await withSite({ prepare, seconds: 120 }, async ({ run }) => {
   }
 
   for (const path of dampingCalls) await play(path, 0);
+
+  for (const path of [...strikeCalls.map(([path]) => path), ...dampingCalls]) {
+    assert.equal(await run(`answerWithFault("${path}")`), 1, `answers saved when ${path} fails`);
+  }
 });

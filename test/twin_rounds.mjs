@@ -33,13 +33,19 @@ function prepare() {
 
   const all = selector => [...document.querySelectorAll(selector)];
   const bells = () => all(".ringer .name").map(name => name.textContent);
+  const notes = ["C", "C♯", "D", "E♭", "E", "F", "F♯", "G", "A♭", "A", "B♭", "B"];
+  const pitchOf = name => notes.indexOf(name.slice(0, -1)) + 12 * (Number(name.at(-1)) + 1);
+
+  // Twin second rounds follow different first chords, whose pitches are in the saved list.
+  let firstMiss;
 
   // What the page has shown and kept since the round began, after each press and each timer.
   let moments = [], began = 0;
   async function look() {
     for (let turn = 0; turn < 20; turn++) await null;
     const focus = all("*").indexOf(document.activeElement);
-    const kept = JSON.stringify([location.href, localStorage, sessionStorage]);
+    const stored = JSON.stringify([location.href, localStorage, sessionStorage]);
+    const kept = firstMiss ? stored.replace(firstMiss, "the first chord") : stored;
     moments.push(`${now - began} ms, focus ${focus}, ${kept} ${document.documentElement.outerHTML}`);
   }
 
@@ -88,7 +94,15 @@ function prepare() {
     return [...moments];
   }
 
+  // Puts this in place of the saved list and record, as another tab would.
+  async function save(notebook) {
+    localStorage.notebook = JSON.stringify(notebook);
+    dispatchEvent(new StorageEvent("storage", { key: "notebook", storageArea: localStorage }));
+    await look();
+  }
+
   async function startRehearsal(level) {
+    await save({});
     const select = document.querySelector("select");
     select.value = level;
     for (const type of ["input", "change"]) select.dispatchEvent(new Event(type, { bubbles: true }));
@@ -117,8 +131,10 @@ function prepare() {
     const played = new Map(), twins = [];
     for (; twins.length < count; await leave()) {
       await startRehearsal(level);
+      firstMiss = undefined;
       if (isSecondRound) {
         if ((await answer()) === bells().at(-1)) continue;
+        firstMiss = JSON.stringify(bells().map(pitchOf));
         await beginRound("Next chord");
       }
 

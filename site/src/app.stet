@@ -5,6 +5,7 @@ import ./best
 import ./game
 import ./help { Help }
 import ./keys
+import ./notebook
 import ./playback
 import ./playing { Playing }
 import ./progress { Progress }
@@ -48,7 +49,7 @@ claim before best.record(points) {
   any Rehearsal.score(played) returned total { total == points and played.is_over() }
 }
 
-claim never uses Storage.set except [best.record]
+claim never uses Storage.set except [best.record, notebook.add_rehearsed]
 
 // Answers are thrown away only once their results have been shown, or if the listener agrees.
 claim before game.leave() {

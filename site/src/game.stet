@@ -6,6 +6,7 @@ import ./best
 import ./chord { Chord }
 import ./level { Level }
 import ./loudness { dynamics_count }
+import ./notebook
 import ./playback
 import ./rehearsal { Rehearsal }
 import ./round { Round }
@@ -107,11 +108,16 @@ fn answer() {
   guess = @chosen else return
   if edit @rehearsal is some(current) { current.guess(guess) }
   answered = @rehearsal else return
-  if answered.is_over() { @is_new_best = best.record(answered.score()) }
+  given = answered.answer() else return
 
   // The missing bell comes in at last.
-  ring(answered.round.missing)
+  ring(given.round.missing)
   linger()
+
+  // Saving comes last. If the sound panics, the answer is undone and can be given again, but a save
+  // wouldn't be undone with it.
+  notebook.add_rehearsed(given)
+  if answered.is_over() { @is_new_best = best.record(answered.score()) }
 }
 
 // Keeps the second half of a double click from skipping the answer.

@@ -7,6 +7,7 @@ import ./level { Level }
 import ./omissions { Omissions }
 import ./playback
 import ./stage { Stage }
+import ./tallies { Tallies }
 
 // C4, E5, G5, B5 and D6. G5 sits squarely on C4's twelfth.
 const sample_chord = Chord.of([60, 76, 79, 83, 86].map(pitch => Bell { pitch }))
@@ -46,4 +47,5 @@ pub view Welcome() {
     <Gap chord={sample_chord} bell={@chosen}/>
     <Omissions chord={sample_chord} chosen={@chosen} on.choose={ring(value)}/>
   </div>
+  <Tallies/>
 }
