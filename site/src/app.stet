@@ -49,7 +49,10 @@ claim before best.record(points) {
   any Rehearsal.score(played) returned total { total == points and played.is_over() }
 }
 
-claim never uses Storage.set except [best.record, notebook.add_rehearsed]
+claim never uses Storage.set except [best.record, notebook.add_rehearsed, notebook.forget]
+
+// The list and the record are emptied only if the listener agrees.
+claim before notebook.forget() { dialog.confirm returned true }
 
 // Answers are thrown away only once their results have been shown, or if the listener agrees.
 claim before game.leave() {

@@ -139,6 +139,39 @@ test "if saving is refused the record goes on, and the next save that works has 
   expect tallies(tab)[0] == "1 of 3" and listed(tab) == chords
 }
 
+test "forgetting asks first, and then leaves only the best score, in every tab" {
+  set_time_limit(120s)
+  tab = open_tab("/")
+  tab.store(:local, "best", `{"score":120}`)
+  tab.reload()
+  as_new = tab.screen()
+  store(tab, [entry("C4 G4 E6"), each("null", entry("F4 G4 E♭5 C6"))], marks: "[[true]]")
+  other = open_tab("/")
+  (shown, kept) = (tab.screen(), tab.stored(:local, "notebook"))
+  expect shown != as_new
+
+  tab.click("Forget my record")
+  if each(true, false) { tab.click("Keep it") } else { tab.press("escape") }
+  expect tab.screen() == shown and tab.stored(:local, "notebook") == kept
+
+  tab.click("Forget my record")
+  tab.click("Forget")
+  expect tab.screen() == as_new and other.screen() == as_new
+  tab.reload()
+  expect tab.screen() == as_new and tab.is_visible("Best score: 120")
+  expect listed(tab) == [] and tab.stored_keys(:local) == ["best", "notebook"]
+}
+
+test "forgetting leaves no copy of a list that was damaged" {
+  tab = started()
+  tab.store(:local, "notebook", each("nonsense", `{"missed":[{"pitches":[60,67,88],"x":1},7]}`))
+  _ = play(tab, false)
+  leave(tab)
+  tab.click("Forget my record")
+  tab.click("Forget")
+  expect tab.stored_keys(:local) == ["notebook"]
+}
+
 test "a full record fits a small phone" {
   tab = open_tab("/")
   store(tab, [], marks: json.encode([[true; 20], [false; 20]]))

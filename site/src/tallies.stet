@@ -8,6 +8,7 @@ pub view Tallies() {
     <header>
       <h2>"Your record"</h2>
       <p>"bells found in your last {most_marks} rehearsal answers at each level"</p>
+      <button class="ghost small" on.click={notebook.ask_to_forget()}>"Forget my record"</button>
     </header>
     <dl class="tallies">
       for level in Level.all {
