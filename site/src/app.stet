@@ -28,11 +28,11 @@ claim before Speaker.play(sound) {
 // While a round waits for its answer, only its own chords and single bells can start, and the
 // second chord is marked as such, which is what keeps the stage dark.
 claim before playback.play(cues, _) {
-  if game.rehearsal is some(current) and current.answers.size < current.number {
+  if game.session is some(current) and current.answers().size < current.number() {
     every cue in cues {
       match cue.part {
-        :first_chord => cue.strike.bells == current.round.chord.bells
-        :second_chord => cue.strike.bells == current.round.second_chord()
+        :first_chord => cue.strike.bells == current.round().chord.bells
+        :second_chord => cue.strike.bells == current.round().second_chord()
         :aside => cue.strike.bells.size == 1
       }
     }
@@ -49,14 +49,19 @@ claim before best.record(points) {
   any Rehearsal.score(played) returned total { total == points and played.is_over() }
 }
 
-claim never uses Storage.set except [best.record, notebook.add_rehearsed, notebook.forget]
+claim never uses Storage.set except [
+  best.record,
+  notebook.add_rehearsed,
+  notebook.add_practiced,
+  notebook.forget,
+]
 
 // The list and the record are emptied only if the listener agrees.
 claim before notebook.forget() { dialog.confirm returned true }
 
 // Answers are thrown away only once their results have been shown, or if the listener agrees.
 claim before game.leave() {
-  dialog.confirm returned true or game.shows_results or game.rehearsal?.answers.is_empty() != false
+  dialog.confirm returned true or game.shows_results or game.session?.answers().is_empty() != false
 }
 
 view Page() {
@@ -65,10 +70,10 @@ view Page() {
     if playback.is_mute {
       <p class="alert danger" role="alert">"This browser can't play sound, so try another."</p>
     }
-    match game.rehearsal {
+    match game.session {
       none => <Welcome/>
-      some(rehearsal) if game.shows_results => <Results rehearsal={rehearsal}/>
-      some(rehearsal) => <Playing rehearsal={rehearsal}/>
+      some(session) if game.shows_results => <Results session={session}/>
+      some(session) => <Playing session={session}/>
     }
     <dialog.ConfirmDialog/>
   </main>
@@ -79,9 +84,9 @@ view Header() {
 
   <header>
     <h1>"The Silent Handbell"</h1>
-    if game.rehearsal is some(rehearsal) {
+    if game.session is some(session) {
       if not game.shows_results {
-        <Progress rehearsal={rehearsal}/>
+        <Progress session={session}/>
         <button class="ghost small" on.click={game.ask_to_leave()}>"Start over"</button>
       }
     } else if best.score > 0 {

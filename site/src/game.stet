@@ -1,4 +1,4 @@
-// The rehearsal that's under way, and all that a listener can do in it.
+// The rehearsal or practice that's under way, and all that a listener can do in it.
 import router
 import widgets/dialog
 import ./bell { Bell }
@@ -6,16 +6,17 @@ import ./best
 import ./chord { Chord }
 import ./level { Level }
 import ./loudness { dynamics_count }
+import ./misses { Fate }
 import ./notebook
 import ./playback
+import ./practice { Practice }
 import ./rehearsal { Rehearsal }
 import ./round { Round }
+import ./session { Session }
 import ./strike { Hearing, hearing }
 
-const leaving_question = "Leave this rehearsal?"
-
 // It's none until the listener starts.
-pub var rehearsal: Rehearsal? = none
+pub var session: Session? = none
 
 // The bell that was rung last. Before the answer, that's the guess that the listener has in mind.
 pub var chosen: Bell? = none
@@ -23,8 +24,20 @@ pub var chosen: Bell? = none
 pub var shows_results = false
 pub var is_new_best = false
 
+// What became of each chord that's been answered in this practice.
+pub var fates: List<Fate> = []
+
 pub fn start(level: Level) {
-  @rehearsal = Rehearsal(level, new_seed())
+  @session = :rehearsal(Rehearsal(level, new_seed()))
+  present_round()
+}
+
+// This is offered with the results too, so it may have a finished session to leave.
+pub fn start_practice() {
+  if @has_answers_to_lose { return }
+  practice = Practice.of(notebook.misses, new_seed()) else return
+  leave()
+  @session = :practice(practice)
   present_round()
 }
 
@@ -37,7 +50,7 @@ pub fn ring(bell: Bell) {
 pub type Replay = both | first | second
 
 pub fn replay(which: Replay) {
-  round = @rehearsal?.round else return
+  round = @session?.round() else return
   if playback.is_presenting { return }
   match which {
     :both => playback.play_both(new_hearing(round))
@@ -52,16 +65,16 @@ pub fn compare(chord: Chord, bell: Bell) {
 }
 
 fn is_awaiting_answer() -> Bool {
-  claim result == (@rehearsal is some(current) and current.answers.size < current.number)
+  claim result == (@session is some(current) and current.answers().size < current.number())
 
-  @rehearsal is some(current) and current.answer() is none
+  @session is some(current) and current.answer() is none
 }
 
 // The main button gives the answer, and then goes on to whatever is next.
 pub live can_go_on = @chosen is not none and not linger.running
 
 pub fn go_on() {
-  current = @rehearsal else return
+  current = @session else return
   if not @can_go_on { return }
   if current.answer() is none {
     answer()
@@ -73,7 +86,7 @@ pub fn go_on() {
 }
 
 live has_answers_to_lose =
-  @rehearsal is some(current) and not current.answers.is_empty() and not @shows_results
+  @session is some(current) and not current.answers().is_empty() and not @shows_results
 
 pub action ask_to_leave() {
   skip if running
@@ -81,22 +94,33 @@ pub action ask_to_leave() {
   if not @has_answers_to_lose or await confirm_leaving() { leave() }
 }
 
+live leaving_question = if @session is some(:practice(_)) {
+  "Leave this practice?"
+} else {
+  "Leave this rehearsal?"
+}
+
 task ask_before_reloading {
   run while @has_answers_to_lose
 
-  await router.ask_before_leaving(leaving_question)
+  await router.ask_before_leaving(@leaving_question)
 }
 
 fn confirm_leaving() -> Bool {
-  is_scored = @rehearsal is some(current) and current.is_over()
-  detail = if is_scored { "You won't see its results." } else { "Its score won't count." }
-  await dialog.confirm(leaving_question, detail: detail, accept: "Leave", decline: "Stay")
+  detail = match @session {
+    some(:practice(_)) => "You won't see its results. Your answers so far still count."
+    some(current) if current.is_over() => "You won't see its results."
+    else => "Its score won't count."
+  }
+
+  await dialog.confirm(@leaving_question, detail: detail, accept: "Leave", decline: "Stay")
 }
 
 fn leave() {
   playback.stop()
-  @rehearsal = none
+  @session = none
   @shows_results = false
+  @fates = []
 }
 
 fn show_results() {
@@ -106,9 +130,8 @@ fn show_results() {
 
 fn answer() {
   guess = @chosen else return
-  if edit @rehearsal is some(current) { current.guess(guess) }
-  answered = @rehearsal else return
-  given = answered.answer() else return
+  edit current = @session else return
+  given = current.guess(guess) else return
 
   // The missing bell comes in at last.
   ring(given.round.missing)
@@ -116,8 +139,13 @@ fn answer() {
 
   // Saving comes last. If the sound panics, the answer is undone and can be given again, but a save
   // wouldn't be undone with it.
-  notebook.add_rehearsed(given)
-  if answered.is_over() { @is_new_best = best.record(answered.score()) }
+  match @session {
+    some(:rehearsal(rehearsal)) => {
+      notebook.add_rehearsed(given)
+      if rehearsal.is_over() { @is_new_best = best.record(rehearsal.score()) }
+    }
+    else => @fates.push(notebook.add_practiced(given))
+  }
 }
 
 // Keeps the second half of a double click from skipping the answer.
@@ -129,12 +157,12 @@ action linger() {
 
 fn next_round() {
   seed = new_seed()
-  if edit @rehearsal is some(current) { current.move_on(seed) }
+  if edit @session is some(current) { current.move_on(seed) }
   present_round()
 }
 
 fn present_round() {
-  round = @rehearsal?.round else return
+  round = @session?.round() else return
   @chosen = none
   playback.present(new_hearing(round))
 }

@@ -1,7 +1,7 @@
 // The five levels, with the current one marked.
 import ./level { Level }
 
-pub view Ladder(current: Level) {
+pub view Ladder(current: Level, is_practice: Bool) {
   <section class="panel">
     <header><h2>"Levels"</h2><p>"share covered"</p></header>
     <ol class="ladder">
@@ -14,6 +14,10 @@ pub view Ladder(current: Level) {
         </li>
       }
     </ol>
-    <p>"Find the bell to go up. Miss it, and go down."</p>
+    if is_practice {
+      <p>"Find a chord's bell twice running to clear it."</p>
+    } else {
+      <p>"Find the bell to go up. Miss it, and go down."</p>
+    }
   </section>
 }

@@ -2,6 +2,7 @@
 // answer is saved in both or in neither.
 import storage
 import widgets/dialog
+import ./misses { Fate }
 import ./rehearsal { Answer }
 import ./saved { Saved, salvage }
 
@@ -11,6 +12,8 @@ pub live misses = @slot.value.misses()
 pub live record = @slot.value.record()
 
 pub fn add_rehearsed(answer: Answer) { @slot.change(it => it.add_rehearsed(answer)) }
+
+pub fn add_practiced(answer: Answer) -> Fate { @slot.change(it => it.add_practiced(answer)) }
 
 pub action ask_to_forget() {
   skip if running

@@ -3,17 +3,19 @@ import icons { Icon }
 import ./game
 import ./gap { FullSound, Gap }
 import ./ladder { Ladder }
+import ./misses { Fate }
 import ./omissions { Omissions }
 import ./playback
-import ./rehearsal { Answer, Rehearsal }
+import ./rehearsal { Answer }
+import ./session { Session }
 import ./stage { Stage }
 import ./wilfred
 
-pub view Playing(rehearsal: Rehearsal) {
-  live answer = rehearsal.answer()
+pub view Playing(session: Session) {
+  live answer = session.answer()
 
   <Stage
-    chord={rehearsal.round.chord}
+    chord={session.round().chord}
     chosen={game.chosen}
     answer={@answer}
     is_dark={@answer is none and playback.part == :second_chord}
@@ -21,7 +23,7 @@ pub view Playing(rehearsal: Rehearsal) {
     on.ring={game.ring(value)}
   >
     if @answer is some(given) {
-      <Verdict answer={given} number={rehearsal.number}/>
+      <Verdict answer={given} session={session}/>
     } else {
       <Prompt/>
     }
@@ -35,7 +37,7 @@ pub view Playing(rehearsal: Rehearsal) {
       aria-disabled={not game.can_go_on}
       on.click={game.go_on()}
     >
-      {main_label(rehearsal)}
+      {main_label(session)}
     </button>
   </div>
   <div class="panels">
@@ -49,15 +51,15 @@ pub view Playing(rehearsal: Rehearsal) {
         on.choose={game.ring(value)}
       />
     } else {
-      <FullSound chord={rehearsal.round.chord} bell={game.chosen}/>
-      <Ladder current={rehearsal.round.level}/>
+      <FullSound chord={session.round().chord} bell={game.chosen}/>
+      <Ladder current={session.round().level} is_practice={session is :practice(_)}/>
     }
   </div>
 }
 
-fn main_label(rehearsal: Rehearsal) -> Text {
-  if rehearsal.is_over() { return "See how you did" }
-  if rehearsal.answer() is not none { return "Next chord" }
+fn main_label(session: Session) -> Text {
+  if session.is_over() { return "See how you did" }
+  if session.answer() is not none { return "Next chord" }
   if game.chosen is some(bell) { return "{bell.name()} was missing" }
   if playback.is_presenting { "Listen…" } else { "Ring a bell to choose it" }
 }
@@ -79,15 +81,28 @@ view Prompt() {
   }
 }
 
-view Verdict(answer: Answer, number: Int) {
+view Verdict(answer: Answer, session: Session) {
   live missing = answer.round.missing.name()
 
-  if answer.is_right() {
-    <h2 class="right">"Yes, it was {@missing}. {answer.points().with_noun("point", "points")}!"</h2>
-  } else {
+  if not answer.is_right() {
     <h2 class="wrong">"It was {@missing}, not {answer.guess.name()}."</h2>
+  } else if session is :practice(_) {
+    <h2 class="right">"Yes, it was {@missing}."</h2>
+  } else {
+    <h2 class="right">"Yes, it was {@missing}. {answer.points().with_noun("point", "points")}!"</h2>
   }
-  <p>{wilfred.excuse(number)}</p>
+  if game.fates.last() is some(fate) {
+    <p>{describe(fate)}</p>
+  } else {
+    <p>{wilfred.excuse(session.number())}</p>
+  }
+}
+
+table describe(fate: Fate) -> Str {
+  :listed     => "This chord goes to the end of your list, and needs two finds running."
+  :found_once => "This chord goes to the end of your list. One more find will clear it."
+  :cleared    => "That's two finds running, so this chord is cleared from your list."
+  :not_listed => "This chord was no longer on your list, so nothing has changed."
 }
 
 view Replays() {

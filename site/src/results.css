@@ -13,6 +13,7 @@
 h2 { font-size: 1.75rem; outline: none }
 
 dl { display: grid; grid-template-columns: repeat(4, minmax(0, 11rem)); justify-content: center; gap: 16px; margin: 0 }
+dl.three { grid-template-columns: repeat(3, minmax(0, 11rem)) }
 dt { color: #cfd2e8; font-weight: 400 }
 dd { margin: 0; font-family: var(--font-heading); font-size: 2.6rem; line-height: 1.2 }
 .record dt, .record dd { color: var(--gold) }

@@ -1,10 +1,13 @@
-// The last screen, which has the score, and every round to look at again.
+// The last screen, which has the figures, and every round to look at again.
 import fields
 import extra/data_table
 import ./best
 import ./game
+import ./notebook
+import ./offer { PracticeOffer }
 import ./rehearsal { Answer, Rehearsal, round_count }
 import ./review { Review }
+import ./session { Session }
 
 data Row { number: Int, level: Text, missing: Text, guess: Text, overlap: Int, points: Int }
 Row is fields.Fields
@@ -27,15 +30,39 @@ table remark(found_count: Int) -> Str {
   else  => "Wilfred has nowhere left to hide."
 }
 
-pub view Results(rehearsal: Rehearsal) {
+pub view Results(session: Session) {
+  live is_practice = session is :practice(_)
+
   <section class="finale">
-    <h2 tabindex="-1" autofocus>{remark(rehearsal.found_count())}</h2>
-    <Figures rehearsal={rehearsal}/>
+    match session {
+      :rehearsal(rehearsal) => {
+        <h2 tabindex="-1" autofocus>{remark(rehearsal.found_count())}</h2>
+        <Figures rehearsal={rehearsal}/>
+      }
+      :practice(practice) => {
+        <h2 tabindex="-1" autofocus>"That's the end of the practice."</h2>
+        <PracticeFigures answers={practice.answers}/>
+      }
+    }
     <div class="controls">
-      <button class="primary" on.click={game.ask_to_leave()}>"Rehearse again"</button>
+      <button class="primary" on.click={game.ask_to_leave()}>
+        if @is_practice { "Back to the start" } else { "Rehearse again" }
+      </button>
+      <PracticeOffer/>
     </div>
   </section>
-  <Rounds answers={rehearsal.answers}/>
+  <Rounds answers={session.answers()} is_practice={@is_practice}/>
+}
+
+view PracticeFigures(answers: List<Answer>) {
+  <dl class="three">
+    <div>
+      <dt>"Bells found"</dt>
+      <dd>"{answers.count(answer => answer.is_right())} of {answers.size}"</dd>
+    </div>
+    <div><dt>"Chords cleared"</dt><dd>{game.fates.count(fate => fate == :cleared)}</dd></div>
+    <div><dt>"Still listed"</dt><dd>{notebook.misses.entries.size}</dd></div>
+  </dl>
 }
 
 view Figures(rehearsal: Rehearsal) {
@@ -57,7 +84,7 @@ view Figures(rehearsal: Rehearsal) {
   </dl>
 }
 
-view Rounds(answers: List<Answer>) {
+view Rounds(answers: List<Answer>, is_practice: Bool) {
   var reviewed: Int? = none
   live rows = List.filled_by(answers.size, i => row_for(i + 1, answers[i]))
   live columns = [
@@ -66,13 +93,14 @@ view Rounds(answers: List<Answer>) {
     data_table.column("missing", "Missing", sortable: false),
     data_table.column("guess", "You said", sortable: false),
     data_table.column("overlap", "Covered"),
-    data_table.column("points", "Points"),
+    data_table.column("points", "Points", hidden: is_practice),
     data_table.actions_column("Review", width: 110),
   ]
 
+  live label = if is_practice { "This practice's chords" } else { "This rehearsal's chords" }
   live table = data_table.table(@rows, row => "{row.number}", @columns, default_sort: "number")
 
-  <data_table.Table table={@table} class="rounds" label="This rehearsal's chords">
+  <data_table.Table table={@table} class="rounds" label={@label}>
     view cell(row, field) {
       match field {
         "guess" => <span class={if row.guess == row.missing { "right" } else { "wrong" }}>

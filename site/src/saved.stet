@@ -3,7 +3,7 @@
 import json { Json, RawJson }
 import ./bell { Bell, Pitch }
 import ./chord { Chord }
-import ./misses { Miss, Misses }
+import ./misses { Fate, Miss, Misses }
 import ./record { Record }
 import ./rehearsal { Answer }
 
@@ -54,8 +54,25 @@ pub fn Saved.add_rehearsed(edit self, answer: Answer) {
   var record = @record()
   record.add(answer.round.level, answer.is_right())
   @marks = record.marks
-  if answer.is_right() { return }
+  if not answer.is_right() { @add_miss(answer) }
+}
 
+pub fn Saved.add_practiced(edit self, answer: Answer) -> Fate {
+  claim @marks == old @marks
+  claim (result == :listed) == (answer.guess != answer.round.missing)
+
+  if not answer.is_right() {
+    @add_miss(answer)
+    return :listed
+  }
+
+  var misses = @misses()
+  fate = misses.find(answer.round.chord)
+  @set_misses(misses)
+  fate
+}
+
+fn Saved.add_miss(edit self, answer: Answer) {
   var misses = @misses()
   misses.miss(answer.round)
   @set_misses(misses)

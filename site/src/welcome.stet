@@ -4,6 +4,7 @@ import ./chord { Chord }
 import ./game
 import ./gap { Gap }
 import ./level { Level }
+import ./offer { PracticeOffer }
 import ./omissions { Omissions }
 import ./playback
 import ./stage { Stage }
@@ -42,6 +43,7 @@ pub view Welcome() {
     <button class="primary" autofocus on.click={game.start(@first_level)}>
       "Start the rehearsal"
     </button>
+    <PracticeOffer/>
   </div>
   <div class="panels">
     <Gap chord={sample_chord} bell={@chosen}/>
