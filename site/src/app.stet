@@ -34,6 +34,7 @@ claim before playback.play(cues, _) {
         :first_chord => cue.strike.bells == current.round().chord.bells
         :second_chord => cue.strike.bells == current.round().second_chord()
         :aside => cue.strike.bells.size == 1
+        :without_guess | :without_missing => false
       }
     }
   }

@@ -10,7 +10,7 @@ import ./misses { Fate }
 import ./notebook
 import ./playback
 import ./practice { Practice }
-import ./rehearsal { Rehearsal }
+import ./rehearsal { Answer, Rehearsal }
 import ./round { Round }
 import ./session { Session }
 import ./strike { Hearing, hearing }
@@ -62,6 +62,10 @@ pub fn replay(which: Replay) {
 // Two chords at one loudness would be a clue, so they wait until the round has been answered.
 pub fn compare(chord: Chord, bell: Bell) {
   if not is_awaiting_answer() { playback.compare(chord, bell) }
+}
+
+pub fn hear_mistake(given: Answer) {
+  if not is_awaiting_answer() { playback.compare_gaps(given) }
 }
 
 fn is_awaiting_answer() -> Bool {

@@ -61,7 +61,7 @@ fn mixed_peak(strike: Strike, solos: [Solo], floor: F64) -> F64 {
   peak
 }
 
-// Each round's two chords at their loudest, and what "With and without" can make of the first.
+// Each round's two chords at their loudest, and all that a comparison can make of the first.
 fn strikes_of(rounds: [Round]) -> Set<Strike> {
   var strikes = Set<Strike>()
   for round in rounds {

@@ -1,13 +1,14 @@
 // What is ringing now. Only one thing rings at a time, so nothing can fill the second chord's gap.
 import ./bell { Bell }
 import ./chord { Chord }
+import ./rehearsal { Answer }
 import ./speaker { Speaker }
 import ./strike { Hearing, Strike, steady }
 import ./synth { ring_time }
 
 const pause_between_chords = 250ms
 
-pub type Part = first_chord | second_chord | aside
+pub type Part = first_chord | second_chord | without_guess | without_missing | aside
 
 data Cue { part: Part, strike: Strike }
 
@@ -41,6 +42,14 @@ pub fn ring_bell(bell: Bell) { play([Cue { part: :aside, strike: steady([bell]) 
 // Plays a chord with and without a bell, at one loudness, for when the answer is no secret.
 pub fn compare(chord: Chord, bell: Bell) {
   play([chord.bells, chord.without(bell)].map(bells => Cue { part: :aside, strike: steady(bells) }))
+}
+
+// Plays the chord as the listener thought it was, and then as it was, at one loudness.
+pub fn compare_gaps(answer: Answer) {
+  play([
+    Cue { part: :without_guess, strike: steady(answer.round.chord.without(answer.guess)) },
+    Cue { part: :without_missing, strike: steady(answer.round.second_chord()) },
+  ])
 }
 
 pub fn stop() {

@@ -4,6 +4,7 @@ import ./game
 import ./gap { FullSound, Gap }
 import ./ladder { Ladder }
 import ./misses { Fate }
+import ./mistake { Mistake }
 import ./omissions { Omissions }
 import ./playback
 import ./rehearsal { Answer }
@@ -40,6 +41,7 @@ pub view Playing(session: Session) {
       {main_label(session)}
     </button>
   </div>
+  if @answer is some(given) { <Mistake answer={given}/> }
   <div class="panels">
     if @answer is some(given) {
       bell = game.chosen else given.round.missing

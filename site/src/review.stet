@@ -2,6 +2,7 @@
 import widgets/dialog
 import ./bell { Bell }
 import ./gap { Gap }
+import ./mistake { Mistake }
 import ./omissions { Omissions }
 import ./playback
 import ./rehearsal { Answer }
@@ -24,6 +25,7 @@ pub view Review(answer: Answer, number: Int, on.close) {
       <h2>"Chord {number}"</h2>
       <button on.click={close()}>"Close"</button>
     </header>
+    <Mistake answer={answer}/>
     <div class="panels">
       <Gap chord={answer.round.chord} bell={@chosen}/>
       <Omissions
