@@ -48,3 +48,10 @@ test "pressing things at random breaks nothing, with the real speaker" with test
   wait(5s)
   tab.run_random_steps(60)
 }
+
+test "the help explains practice, and admits that an outer bell can hide best" with test_tabs {
+  tab = open_tab("/")
+  tab.click("How it works")
+  expect tab.has_text(role(:dialog), "a list, which holds 24. A practice plays the first eight")
+  expect tab.has_text(role(:dialog), "an outer bell can top the ranking")
+}

@@ -2,6 +2,7 @@
 import widgets/dialog
 import widgets/shortcuts
 import ./keys
+import ./misses { most_misses }
 
 pub view Help(on.close) {
   <dialog.Dialog class="help" aria-label="How it works" on.close={on.close()}>
@@ -17,8 +18,10 @@ pub view Help(on.close) {
     <p>
       <b>"Inner bells hide best. "</b>
       "Nothing sounds below the lowest bell, and little above the highest one's overtones. A bell "
-      "in between can be covered from both sides. Each level picks chords by how much of the "
-      "missing bell is covered, and you score that many points for finding it."
+      "in between can be covered from both sides. In a small chord, though, an outer bell can top "
+      "the ranking, since the notes above the lowest bell cover its overtones. Each level picks "
+      "chords by how much of the missing bell is covered, and in a rehearsal you score that many "
+      "points for finding it."
     </p>
     <p>
       <b>"Loudness won't help. "</b>
@@ -30,7 +33,14 @@ pub view Help(on.close) {
       "Ring one bell, hum its note, and then play the second chord. If the bell is there, it will "
       "seem to step forward."
     </p>
-    <h3>"Keys in a rehearsal"</h3>
+    <p>
+      <b>"Practice what you miss. "</b>
+      "Each chord that fools you goes to the end of a list, which holds {most_misses}. A practice "
+      "plays the first eight, and draws each one's missing bell afresh. Find it twice running to "
+      "clear the chord, and miss it to start again. A practice has no points, and doesn't change "
+      "your record or your best score."
+    </p>
+    <h3>"Keys in a round"</h3>
     <p>
       <kbd>"1"</kbd>" to "<kbd>"7"</kbd>" ring the bells, from the left. "<kbd>"Enter"</kbd>
       " then gives your answer, or goes on."
