@@ -60,7 +60,7 @@ view PracticeFigures(answers: List<Answer>) {
       <dt>"Bells found"</dt>
       <dd>"{answers.count(answer => answer.is_right())} of {answers.size}"</dd>
     </div>
-    <div><dt>"Chords cleared"</dt><dd>{game.fates.count(fate => fate == :cleared)}</dd></div>
+    <div><dt>"Cleared"</dt><dd>{game.fates.count(fate => fate == :cleared)}</dd></div>
     <div><dt>"Still listed"</dt><dd>{notebook.misses.entries.size}</dd></div>
   </dl>
 }

@@ -1,6 +1,4 @@
-header p { margin-inline-end: auto }
-
-dl { display: grid; grid-template-columns: repeat(5, minmax(0, 1fr)); gap: 8px 24px; margin: 0 0 4px }
+dl { display: grid; grid-template-columns: repeat(5, minmax(0, 1fr)); gap: 8px 24px; margin: 0 }
 dl > div { display: grid; gap: 4px }
 dt { color: var(--foreground); font-weight: 400; white-space: nowrap }
 dd { display: grid; gap: 4px; margin: 0 }

@@ -7,8 +7,7 @@ pub view Tallies() {
   <section class="panel">
     <header>
       <h2>"Your record"</h2>
-      <p>"bells found in your last {most_marks} rehearsal answers at each level"</p>
-      <button class="ghost small" on.click={notebook.ask_to_forget()}>"Forget my record"</button>
+      <button class="small" on.click={notebook.ask_to_forget()}>"Forget my record"</button>
     </header>
     <dl class="tallies">
       for level in Level.all {
@@ -28,5 +27,6 @@ pub view Tallies() {
         </div>
       }
     </dl>
+    <p>"Bells found in your last {most_marks} rehearsal answers at each level."</p>
   </section>
 }
