@@ -147,6 +147,30 @@ function prepare() {
 
     return twins;
   };
+
+  // Practices a chord that was missed at this level, first or second, until its bell has changed.
+  window.findPracticeTwins = async ({ level, isSecondRound }) => {
+    firstMiss = undefined;
+    await startRehearsal(level);
+    const chord = bells().join(" "), listed = { pitches: bells().map(pitchOf) };
+    await leave();
+
+    // The highest bell of F4 G4 E♭5 C6 is never missing, so that round is always a miss.
+    const missed = isSecondRound ? [{ pitches: [65, 67, 75, 84] }, listed] : [listed];
+    for (let earlier; ; ) {
+      await save({ missed });
+      await beginRound(`Practice missed chords (${missed.length})`);
+      if (isSecondRound) {
+        await answer();
+        await beginRound("Next chord");
+      }
+
+      const round = { chord, moments: await tryEverything(), missing: await answer() };
+      await leave();
+      if (earlier && earlier.missing !== round.missing) return [compare(earlier, round)];
+      earlier = round;
+    }
+  };
 }
 
 const searches = [
@@ -155,8 +179,10 @@ const searches = [
 ];
 
 await withSite({ prepare, seconds: 300 }, async ({ run }) => {
-  for (const search of searches) {
-    for (const twins of await run(`findTwins(${JSON.stringify(search)})`)) {
+  const calls = ["findTwins", "findPracticeTwins"]
+    .flatMap(find => searches.map(search => `${find}(${JSON.stringify(search)})`));
+  for (const call of calls) {
+    for (const twins of await run(call)) {
       assert.deepEqual(twins.difference, [], `${twins.title}:\n${twins.difference.join("\n")}`);
 
       // If the page stopped following this script's clock, there would be little to compare.

@@ -207,4 +207,10 @@ test "if saving is refused, a miss can still be practiced and cleared" {
     practice(tab, 1)
     expect play(tab, true) == chord and figures(tab) == ["1 of 1", "{cleared}", "{1 - cleared}"]
   }
+
+  tab.click("Back to the start")
+  expect tallies(tab)[0] == "0 of 1"
+  tab.click("Forget my record")
+  tab.click("Forget")
+  expect tallies(tab) == [untried; 5]
 }
