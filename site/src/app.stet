@@ -11,6 +11,8 @@ import ./playing { Playing }
 import ./progress { Progress }
 import ./rehearsal { Rehearsal }
 import ./results { Results }
+import ./round { Round }
+import ./session { Session }
 import ./speaker { BrowserSpeaker, Speaker }
 import ./strike
 import ./welcome { Welcome }
@@ -28,14 +30,22 @@ claim before Speaker.play(sound) {
 // While a round waits for its answer, only its own chords and single bells can start, and the
 // second chord is marked as such, which is what keeps the stage dark.
 claim before playback.play(cues, _) {
-  if game.session is some(current) and current.answers().size < current.number() {
-    every cue in cues {
-      match cue.part {
-        :first_chord => cue.strike.bells == current.round().chord.bells
-        :second_chord => cue.strike.bells == current.round().second_chord()
-        :aside => cue.strike.bells.size == 1
-        :without_guess | :without_missing => false
-      }
+  match game.session {
+    some(:rehearsal(current)) =>
+      current.answers.size == current.number or are_fair(cues, current.round)
+    some(:practice(current)) =>
+      current.answers.size == current.number or are_fair(cues, current.round)
+    none => true
+  }
+}
+
+spec fn are_fair(cues: [playback.Cue], round: Round) -> Bool {
+  every cue in cues {
+    match cue.part {
+      :first_chord => cue.strike.bells == round.chord.bells
+      :second_chord => cue.strike.bells == round.second_chord()
+      :aside => cue.strike.bells.size == 1
+      :without_guess | :without_missing => false
     }
   }
 }
@@ -49,6 +59,18 @@ claim before strike.hearing(_, roll) {
 claim before best.record(points) {
   any Rehearsal.score(played) returned total { total == points and played.is_over() }
 }
+
+// An answer is saved by the press that gave it, and as the kind that it is. So a practice never
+// reaches the record or the best score.
+claim before notebook.add_rehearsed(answer) {
+  any Session.guess(played, _) returned given { given == answer and played is :rehearsal(_) }
+}
+
+claim before notebook.add_practiced(answer) {
+  any Session.guess(played, _) returned given { given == answer and played is :practice(_) }
+}
+
+claim before best.record(_) { notebook.add_rehearsed called }
 
 claim never uses Storage.set except [
   best.record,

@@ -19,6 +19,10 @@ pub spec fn has_no_doubling(bells: [Bell]) -> Bool {
 
 // Bells a semitone apart beat against each other, which is ugly and would give the game away.
 pub fn has_clash(bells: [Bell]) -> Bool {
+  claim result == (any low in bells {
+    any high in bells { high.pitch - low.pitch == 1 }
+  })
+
   bells.any(bell => bells.any(other => other.pitch == bell.pitch + 1))
 }
 

@@ -134,8 +134,9 @@ fn show_results() {
 
 fn answer() {
   guess = @chosen else return
-  edit current = @session else return
+  var current = @session else return
   given = current.guess(guess) else return
+  @session = current
 
   // The missing bell comes in at last.
   ring(given.round.missing)
@@ -143,12 +144,12 @@ fn answer() {
 
   // Saving comes last. If the sound panics, the answer is undone and can be given again, but a save
   // wouldn't be undone with it.
-  match @session {
-    some(:rehearsal(rehearsal)) => {
+  match current {
+    :rehearsal(rehearsal) => {
       notebook.add_rehearsed(given)
       if rehearsal.is_over() { @is_new_best = best.record(rehearsal.score()) }
     }
-    else => @fates.push(notebook.add_practiced(given))
+    :practice(_) => @fates.push(notebook.add_practiced(given))
   }
 }
 

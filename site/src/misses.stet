@@ -20,6 +20,9 @@ pub type Misses { pub readonly entries: List<Miss> }
 // Passes over a chord that's repeated or can't be played. If there are too many, the first go.
 pub fn Misses.new(saved: [Miss]) -> Misses {
   claim every miss in result.entries { saved.has(miss) }
+  claim result.entries.size == 24 or saved.all(miss => {
+    not is_playable(miss.chord) or result.entries.any(kept => kept.chord == miss.chord)
+  })
 
   var entries = List<Miss>()
   for miss in saved {

@@ -10,7 +10,7 @@ const pause_between_chords = 250ms
 
 pub type Part = first_chord | second_chord | without_guess | without_missing | aside
 
-data Cue { part: Part, strike: Strike }
+pub data Cue { part: Part, strike: Strike }
 
 // These count only while `play` runs, so they can't be left set if it's stopped or panics.
 var last_cue: Cue? = none

@@ -10,6 +10,10 @@ pub type Record { pub readonly marks: List<List<Bool>> }
 
 // A level that's left out hasn't been tried.
 pub fn Record.new(saved: [List<Bool>]) -> Record {
+  claim every i, marks in result.marks {
+    if i < saved.size { marks == saved[i][max(saved[i].size - 20, 0)..] } else { marks.is_empty() }
+  }
+
   Record { marks: Level.all.map(level => latest(saved.get(Int(level)) else [])) }
 }
 

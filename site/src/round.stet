@@ -64,7 +64,11 @@ pub fn fair_rounds(chord: Chord) -> List<Round> {
   chord.bells.filter_map(bell => Round.of(level_for(chord), chord, bell))
 }
 
-pub fn is_playable(chord: Chord) -> Bool { not fair_rounds(chord).is_empty() }
+pub fn is_playable(chord: Chord) -> Bool {
+  claim result == (any round: Round { round.chord == chord })
+
+  not fair_rounds(chord).is_empty()
+}
 
 pub fn Round.overlap(self) -> Percent {
   claim @level.least <= result <= @level.most

@@ -6,7 +6,10 @@ import ./round { Round }
 
 pub type Session = rehearsal(Rehearsal) | practice(Practice)
 
-pub fn Session.round(self) -> read Round {
+pub fn Session.round(self) -> Round {
+  claim if self is :rehearsal(rehearsal) { result == rehearsal.round }
+  claim if self is :practice(practice) { result == practice.round }
+
   match self {
     :rehearsal(rehearsal) => rehearsal.round
     :practice(practice) => practice.round
@@ -21,6 +24,9 @@ pub fn Session.number(self) -> Int {
 }
 
 pub fn Session.answers(self) -> [Answer] {
+  claim if self is :rehearsal(rehearsal) { result == rehearsal.answers }
+  claim if self is :practice(practice) { result == practice.answers }
+
   match self {
     :rehearsal(rehearsal) => rehearsal.answers
     :practice(practice) => practice.answers

@@ -11,6 +11,7 @@ pub data Hearing { first: Strike, second: Strike }
 
 pub fn hearing(round: Round, roll: Roll) -> Hearing {
   claim result.first.bells == round.chord.bells
+  claim result.second.bells == round.second_chord()
   claim every bell: Bell {
     result.second.bells.has(bell) == (result.first.bells.has(bell) and bell != round.missing)
   }
