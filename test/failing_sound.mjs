@@ -70,7 +70,9 @@ function prepare() {
     for (const type of ["input", "change"]) select.dispatchEvent(new Event(type, { bubbles: true }));
     await press("Start the rehearsal");
     await waitFor("Which bell was missing?");
-    await press("Ring ");
+
+    // With every bell rung, the missing one has something to damp, whichever it is.
+    for (const ringer of document.querySelectorAll(".ringer")) await press(ringer.ariaLabel);
     await Promise.all([breakOnce(path, 0), press("was missing")]);
 
     // The panic undoes the answer, so it's given again.

@@ -5,7 +5,7 @@ import assert from "node:assert/strict";
 import { withSite } from "./support/chromium.mjs";
 
 // This runs in the page. It notes each sound that starts, whether it's wired to the speakers, and
-// whether the one before has been damped by then.
+// whether all those before it have been damped by then.
 function eavesdrop() {
   window.sounds = [];
   const { connect } = AudioNode.prototype;
@@ -18,12 +18,12 @@ function eavesdrop() {
     if (value === 0) this.silentAt = time;
     return linearRampToValueAtTime.call(this, value, time);
   };
-  let lastVolume;
+  const volumes = [];
   const { start } = AudioBufferSourceNode.prototype;
   AudioBufferSourceNode.prototype.start = function (when) {
     const isWired = this.next?.next === this.context.destination;
-    const isAlone = !lastVolume || lastVolume.silentAt <= when;
-    lastVolume = this.next.gain;
+    const isAlone = volumes.every(volume => volume.silentAt <= when);
+    volumes.push(this.next.gain);
     window.sounds.push({ samples: Array.from(this.buffer.getChannelData(0)), isWired, isAlone });
     window.audio = this.context;
     start.call(this, when);
@@ -46,12 +46,14 @@ async function playRound({ run, until }) {
   await run(`document.querySelector(".primary").click()`);
   await until(`${headline} === "Which bell was missing?" && audio.state === "running"`);
   for (const place of [0, 1, 2]) await ring(place);
-  await until("sounds.length === 5");
+  await run(`document.querySelector("[aria-label='Hear it again'] > :last-child").click()`);
+  await until("sounds.length === 6");
 
   const sounds = await run("sounds");
   assert(sounds.every(sound => sound.isWired), "a sound doesn't reach the speakers");
-  assert(sounds.every(sound => sound.isAlone), "a sound rings on into the next");
-  const [first, second, ...bells] = sounds.map(sound => sound.samples);
+  assert(sounds.slice(0, 3).every(sound => sound.isAlone), "a chord rings on into the next sound");
+  assert(sounds[5].isAlone, "a bell rings on into the second chord");
+  const [first, second, ...bells] = sounds.slice(0, 5).map(sound => sound.samples);
   assert(isMadeOf(first, bells), "the first chord isn't the bells on the stage");
   assert(Math.abs(decibels(first) - decibels(second)) > 0.99, "the loudness wasn't varied");
   const silent = [0, 1, 2].filter(place => isMadeOf(second, bells.toSpliced(place, 1)));

@@ -21,7 +21,7 @@ with Speaker = BrowserSpeaker {}
 
 // Whatever sounds is one bell alone, or a chord of a hearing that was made for this playing, or
 // else was asked for when there was no answer to give away.
-claim before Speaker.play(sound) {
+claim before Speaker.play(sound, _) {
   sound.bells.size == 1
     or (any strike.hearing(_, _) returned made { sound == made.first or sound == made.second })
     or game.is_awaiting_answer returned false

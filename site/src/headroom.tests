@@ -6,6 +6,7 @@ import ./bell { Bell, highest_pitch, lowest_pitch }
 import ./chord { Chord }
 import ./composer { every_round }
 import ./level { Level }
+import ./peal { most_ringing }
 import ./round { Round, fair_rounds }
 import ./speaker { FakeSpeaker, Speaker, heard }
 import ./strike { Strike, steady }
@@ -130,8 +131,9 @@ test "mixing a chord gives the peak that rendering it does" {
   }
 }
 
-test "no bell clips alone" {
-  expect peak_of(wave_of(steady([Bell { pitch: each(60..=96) }]))) < ceiling
+// However they're timed, their sum can't pass the sum of their peaks.
+test "no bell clips, alone or with the others that can ring on under it" {
+  expect F64(most_ringing) * peak_of(wave_of(steady([Bell { pitch: each(60..=96) }]))) < ceiling
 }
 
 test "nothing clips on the first screen" with test_tabs, Speaker = FakeSpeaker {} {

@@ -1,6 +1,8 @@
-// What is ringing now. Only one thing rings at a time, so nothing can fill the second chord's gap.
+// What is ringing now. Single bells ring on together, but a chord sounds alone, so that nothing can
+// double one of its pitches or fill its gap.
 import ./bell { Bell }
 import ./chord { Chord }
+import ./peal { Peal }
 import ./rehearsal { Answer }
 import ./speaker { Speaker }
 import ./strike { Hearing, Strike, steady }
@@ -18,11 +20,17 @@ var is_first_hearing = false
 
 live cue = if play.running { @last_cue } else { none }
 
-pub live part = @cue?.part
-pub live ringing_bells: List<Bell> = @cue?.strike.bells else []
+var peal = Peal()
 
-// Counts the strikes, so that a view can start its animation again for each.
-pub var strike_count = 0
+pub live part = @cue?.part
+pub live ringing_bells: List<Bell> = @cue?.strike.bells else @peal.bells
+
+var chord_count = 0
+var ring_counts = Map<Bell, Int>()
+
+// Counts a bell's strikes, so that a view can start its swing again for each. A chord counts for
+// every bell, or this would tell which one was silent.
+pub fn strike_count(bell: Bell) -> Int { @chord_count + (@ring_counts.get(bell) else 0) }
 
 pub var is_mute = false
 
@@ -37,7 +45,20 @@ pub fn play_first(hearing: Hearing) { play(both_cues(hearing)[..1]) }
 
 pub fn play_second(hearing: Hearing) { play(both_cues(hearing)[1..]) }
 
-pub fn ring_bell(bell: Bell) { play([Cue { part: :aside, strike: steady([bell]) }]) }
+pub action ring_bell(bell: Bell) {
+  overlap if running
+
+  play.stop()
+  ringing_on = @peal.ring(bell)
+  @is_mute = not Speaker.play(steady([bell]), ringing_on)
+  @ring_counts.get_or_insert(bell, 0) += 1
+
+  count = strike_count(bell)
+  await sleep(ring_time)
+
+  // If the bell has been struck afresh meanwhile, it's the later strike that ends it.
+  if strike_count(bell) == count { @peal.end(bell) }
+}
 
 // Plays a chord with and without a bell, at one loudness, for when the answer is no secret.
 pub fn compare(chord: Chord, bell: Bell) {
@@ -54,6 +75,7 @@ pub fn compare_gaps(answer: Answer) {
 
 pub fn stop() {
   play.stop()
+  @peal = Peal()
   Speaker.damp()
 }
 
@@ -70,9 +92,10 @@ action play(cues: List<Cue>, is_presentation: Bool = false) {
   @is_first_hearing = is_presentation
   for i, next in cues {
     if i > 0 { await sleep(pause_between_chords) }
-    @is_mute = not Speaker.play(next.strike)
+    @is_mute = not Speaker.play(next.strike, [])
+    @peal = Peal()
     @last_cue = next
-    @strike_count += 1
+    @chord_count += 1
     await sleep(ring_time)
   }
 }

@@ -44,7 +44,7 @@ view Ringer(bell: Bell, is_ringing: Bool, is_wilfred: Bool, ...button) {
   <button class="ringer plain" aria-label="Ring {bell.name()}" ...>
     <span class="above-table">
       if is_wilfred { <Wilfred/> }
-      <Handbell key={playback.strike_count} bell={bell} is_ringing={is_ringing}/>
+      <Handbell key={playback.strike_count(bell)} bell={bell} is_ringing={is_ringing}/>
     </span>
     <span class="name">{bell.name()}</span>
   </button>
