@@ -55,3 +55,10 @@ test "the help explains practice, and admits that an outer bell can hide best" w
   expect tab.has_text(role(:dialog), "a list, which holds 24. A practice plays the first eight")
   expect tab.has_text(role(:dialog), "an outer bell can top the ranking")
 }
+
+test "the help says that bells ring on, and what damps them" with test_tabs {
+  tab = open_tab("/")
+  tab.click("How it works")
+  expect tab.has_text(role(:dialog), "Up to three bells ring at once")
+  expect tab.has_text(role(:dialog), "A chord damps them all")
+}

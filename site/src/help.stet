@@ -16,6 +16,12 @@ pub view Help(on.close) {
       "fifth. So when C4 rings you hear some G5 too, even if the G5 bell is silent."
     </p>
     <p>
+      <b>"Bells ring on. "</b>
+      "Ring C4 and then G5, and you can hear the new note arrive among the old one's overtones. Up "
+      "to three bells ring at once, and a fourth damps the one that was struck longest ago. A chord "
+      "damps them all, so that nothing fills its gap."
+    </p>
+    <p>
       <b>"Inner bells hide best. "</b>
       "Nothing sounds below the lowest bell, and little above the highest one's overtones. A bell "
       "in between can be covered from both sides. In a small chord, though, an outer bell can top "
