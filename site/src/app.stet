@@ -27,8 +27,21 @@ claim before Speaker.play(sound, _) {
     or game.is_awaiting_answer returned false
 }
 
-// While a round waits for its answer, only its own chords and single bells can start, and the
-// second chord is marked as such, which is what keeps the stage dark.
+// Nothing rings on under a chord, where it would double a pitch or fill the gap.
+claim before Speaker.play(sound, ringing_on) { sound.bells.size == 1 or ringing_on.is_empty() }
+
+// A new bell joins at most two others, and never its own old sound.
+claim before Speaker.play(sound, ringing_on) {
+  ringing_on.size <= 2 and not ringing_on.any(bell => sound.bells.has(bell))
+}
+
+// A single bell is always played at the same loudness, whatever else is ringing.
+claim before Speaker.play(sound, _) { sound.bells.size != 1 or sound.softening == 4 }
+
+claim never uses Speaker.play except [playback.play, playback.ring_bell]
+
+// While a round waits for its answer, no chords can start but its own, and the second is marked as
+// such, which is what keeps the stage dark.
 claim before playback.play(cues, _) {
   match game.session {
     some(:rehearsal(current)) =>
@@ -44,8 +57,7 @@ spec fn are_fair(cues: [playback.Cue], round: Round) -> Bool {
     match cue.part {
       :first_chord => cue.strike.bells == round.chord.bells
       :second_chord => cue.strike.bells == round.second_chord()
-      :aside => cue.strike.bells.size == 1
-      :without_guess | :without_missing => false
+      :aside | :without_guess | :without_missing => false
     }
   }
 }

@@ -42,6 +42,8 @@ pub fn start_practice() {
 }
 
 pub fn ring(bell: Bell) {
+  claim never uses Storage.set
+
   if playback.is_presenting { return }
   @chosen = bell
   playback.ring_bell(bell)
