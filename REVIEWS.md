@@ -69,3 +69,50 @@ In a scratch copy, I planted six slips at once, and all 137 claims were still pr
 - After the answer, the replays were at a fixed loudness.
 
 None is in the program, and I didn't run the tests on them. README.md now says where those proofs stop.
+
+## 2027-01-09, a second look, at 1534c60
+
+No new bug was found. The code hasn't changed since the review above, so its two bugs still stand.
+
+### For the owner to decide
+
+I saw each of these. An owner could fairly leave them all, and README.md names none.
+
+- **A best score that couldn't be saved stays unsaved once there's room again.** With storage full,
+  I finished a rehearsal and got "New best score! 50". I made room, and gave one more answer. After a
+  reload the record had all nine answers, but there was no best score. The page had gone on saying
+  "Your changes couldn't be saved on this device."
+- **In high contrast, nothing marks which half of "Your guess, then the gap" is sounding.** With
+  forced colors, a review is the same, pixel for pixel, during both chords and after them. The
+  picture's legend loses its colors too, and the ranking most of its bars. The game can still be played.
+- **The ranking can move under a finger.** On the first screen at 360 by 640, scrolled to show the whole
+  ranking, a tap on C4 moves the list up by half a row. A second tap on the same spot, just under the
+  middle of C4's row, rings E5 (3 times of 3). It didn't move at twelve other sizes.
+- **On some phones, "Forget" opens just where "Forget my record" was,** as at 360 by 640 when scrolled
+  to the end. A double tap is safe, with taps up to 0.4 seconds apart. A second tap after 0.6 seconds
+  empties the list and the record.
+- **Enter rings a bell again if it was chosen with the mouse,** where after a number key it answers.
+
+### What was tried
+
+It was all on the built site in Chromium, with phones imitated. Nobody listened.
+
+- Dialogs. The keys do nothing behind the help or the question about leaving. Double taps on "Review",
+  "Close" and "Stay" lose nothing. Escape, a click outside and the browser's request to close each
+  silence a review, and its second chord never starts.
+- Each row of the results, sorted by "Covered", opens its own review.
+- Saved work. A tab that was frozen, or left and gone back to, shows what another tab saved or forgot
+  meanwhile. Clearing the site's data in a rehearsal brings nothing old back. Answers whose save was
+  refused are saved later, once each. A rehearsal goes on offline, and after the site's script is
+  replaced by a copy with a new name.
+- Hiding the answer. In eight practice rounds of one chord, the pixels and the accessibility tree were
+  the same during the second chord, whichever bell was missing.
+- Chance, in the built page. In 150 practices of F4 G4 E♭5 C6, G4 was missing 74 times and E♭5 76.
+  Both chords came at all nine loudnesses, and the second was the louder 82 times.
+- Damping. The recorded output had no click in 150 quick strikes of one bell, at each of four audio
+  buffer lengths from 0.01 to 0.18 seconds. Suspended sound wakes at the next strike.
+- Load. After 2,000 quick strikes no bell was left shown as ringing, and the heap was 3 MB. With the
+  processor slowed six times, level 5 started within 0.21 seconds, in 60 tries.
+- Layout. From 280 to 1,280 wide, the bells and the main button stay put through a replay and an
+  answer. A swinging bell takes at most 1% of its neighbor's picture from a click. I also tried
+  reduced motion, an Arabic locale, and the first level's choice after going back.
