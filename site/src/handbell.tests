@@ -1,6 +1,6 @@
 // A bell's picture is redrawn at each strike, which mustn't cost a click on it.
 import test_tabs { BrowserTab, css, wait }
-import ./listener { listen }
+import ./listener { answer, listen }
 import ./notebook { entry }
 import ./session { practicing }
 import ./speaker { FakeSpeaker, Speaker, heard, names }
@@ -50,4 +50,52 @@ test "a click rings its bell, though its key is pressed while the mouse is down"
   tab.pointer_up()
   expect struck_since(2) == ["E♭5", "F4", "E♭5"]
   expect tab.texts(css("#go-on")) == ["E♭5 was missing"]
+}
+
+// Each is some keys, or a pause in milliseconds. Between them they start and end every kind of
+// sound.
+const interludes: List<Text> = ["3", "1 2 4", "3 2000", "f", "s", "b 2000", "b 2200", "b 5000"]
+
+fn pass(tab: BrowserTab, interlude: Str) {
+  for step in interlude.split(' ') {
+    if step.size > 1 and step.to_int() is some(ms) { wait(1ms * ms) } else { tab.press(step) }
+  }
+}
+
+test "a click on any part of a bell rings it once and chooses it, whatever sounds meanwhile" {
+  set_time_limit(120s)
+  (target, is_answered) = each(
+    ("[aria-label='Ring E♭5']", false),
+    ("[aria-label='Ring E♭5']", true),
+    (".omissions [aria-label^='E♭5']", true),
+  )
+  tab = ready()
+  tab.resize(1280, 1000)
+  if is_answered { answer(tab, "F4") }
+
+  // On the stage, these are the corner, the mouth, the bronze, the glove and the name.
+  for (across, down) in [(0.1, 0.1), (0.5, 0.16), (0.5, 0.28), (0.5, 0.55), (0.5, 0.88)] {
+    for interlude in interludes {
+      tab.press("3")
+      box = tab.bounding_box(css(target))
+      tab.point_at(css(target), across * box.width, down * box.height)
+      tab.pointer_down()
+      pass(tab, interlude)
+
+      before = heard().size
+      tab.pointer_up()
+      expect (interlude, struck_since(before)) == (interlude, ["E♭5"])
+      expect tab.texts(css(".ringer[aria-pressed=true] .name")) == ["E♭5"]
+    }
+  }
+}
+
+test "a click that begins in the first hearing rings its bell just if it ends after it" {
+  (held, struck) = each((1000ms, 0), (4000ms, 0), (4100ms, 1))
+  tab = practicing([entry("F4 G4 E♭5 C6")])
+  hold(tab, "E♭5")
+  wait(held)
+  tab.pointer_up()
+  wait(5s)
+  expect struck_since(2) == List.filled(struck, "E♭5")
 }
