@@ -1,7 +1,9 @@
 // The best score, when storage is full and when other tabs are playing too.
+import json
+import random
 import test_tabs { BrowserTab, css, open_tab }
-import ./listener { started }
-import ./notebook { play, play_each, tallies }
+import ./listener { answer, listen, started }
+import ./notebook { entry, leave, play, play_each, store, tallies }
 import ./speaker { FakeSpeaker, Speaker }
 
 with test_tabs, Speaker = FakeSpeaker {}
@@ -57,5 +59,83 @@ test "a refused best score doesn't replace a higher one from another tab" {
   for each_tab in [tab, other] {
     each_tab.reload()
     expect each_tab.is_visible("Best score: {better}")
+  }
+}
+
+fn saved_score(tab: BrowserTab) -> Int {
+  json.parse(tab.stored(:local, "best") else return 0).at("score").int()
+}
+
+// Saves a best score, as another tab would.
+fn save_rival(tab: BrowserTab, points: Int, is_heard: Bool = true) {
+  tab.store(:local, "best", json.fill(`{"score":?}`, points), is_heard: is_heard)
+}
+
+test "the warning goes when another tab saves as much as the only thing that was refused" {
+  tab = started()
+  tab.set_storage_full(true)
+  points = finish(tab, 2)
+  tab.set_storage_full(false)
+
+  // A practice's answer saves the list and the record, but not the best score.
+  tab.click("See how you did")
+  tab.click(css("button", showing: "Practice missed"))
+  _ = play(tab, false)
+  expect is_warning(tab) and tab.stored(:local, "best") is none
+
+  rival = points + each(-1, 0, 1)
+  save_rival(tab, rival)
+  expect is_warning(tab) == (rival < points) and saved_score(tab) == rival
+}
+
+type Step = switch_storage | finish_rehearsal | answer_rehearsal | answer_practice | rival
+
+test "the best score is saved and shown as a plain model says, with full storage and other tabs" {
+  set_time_limit(120s)
+  var rng = random.new(each(0..12))
+  tab = open_tab("/")
+  store(tab, [entry("F4 G4 E♭5 C6")])
+
+  // `highest` is of every rehearsal in any tab, and `on_disk` is what a reload would find.
+  var highest = 0, on_disk = 0, is_full = false, is_up_to_date = true, finished = 0
+  for _ in 0..20 {
+    step = Step.all[rng.below(Step.all.size)]
+    match step {
+      :switch_storage => {
+        is_full = not is_full
+        tab.set_storage_full(is_full)
+      }
+      :finish_rehearsal => {
+        finished += 1
+        tab.click("Start the rehearsal")
+        highest = max(highest, finish(tab, finished + rng.below(3) - 1))
+        leave(tab)
+        is_up_to_date = true
+      }
+      :answer_rehearsal => {
+        tab.click("Start the rehearsal")
+        _ = play(tab, false)
+        leave(tab)
+      }
+      :answer_practice => {
+        tab.click(css("button", showing: "Practice missed"))
+        _ = play(tab, false)
+        leave(tab)
+      }
+      :rival => {
+        points = highest + 5 * (rng.below(3) - 1)
+        if points <= on_disk { continue }
+        is_up_to_date = rng.below(3) > 0
+        save_rival(tab, points, is_heard: is_up_to_date)
+        (highest, on_disk) = (max(highest, points), points)
+      }
+    }
+
+    is_saved = not is_full and step is :finish_rehearsal | :answer_rehearsal
+    if is_saved { on_disk = highest }
+    expect saved_score(tab) == on_disk
+    if is_saved { expect not is_warning(tab) }
+    if on_disk < highest { expect is_warning(tab) }
+    if is_up_to_date and highest > 0 { expect tab.is_visible("Best score: {highest}") }
   }
 }
