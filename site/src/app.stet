@@ -84,8 +84,14 @@ claim before notebook.add_practiced(answer) {
 
 claim before best.record(_) { notebook.add_rehearsed called }
 
+claim before best.save_refused() {
+  any Session.guess(played, _) returned given { given is not none and played is :rehearsal(_) }
+}
+
 claim never uses Storage.set except [
   best.record,
+  best.save_refused,
+  best.drop_refused_if_matched,
   notebook.add_rehearsed,
   notebook.add_practiced,
   notebook.forget,

@@ -148,6 +148,8 @@ fn answer() {
   // wouldn't be undone with it.
   match current {
     :rehearsal(rehearsal) => {
+      // This goes first, so that the answer can't take the room that it needs.
+      best.save_refused()
       notebook.add_rehearsed(given)
       if rehearsal.is_over() { @is_new_best = best.record(rehearsal.score()) }
     }
