@@ -139,3 +139,28 @@ test "the best score is saved and shown as a plain model says, with full storage
     if is_up_to_date and highest > 0 { expect tab.is_visible("Best score: {highest}") }
   }
 }
+
+// The results' score, and then the label and the figure of the best.
+fn standing(tab: BrowserTab) -> (Text, Text, Text) {
+  figures = tab.texts(css(".finale dd"))
+  (figures[0], tab.texts(css(".finale dt"))[3], figures[3])
+}
+
+test "a best score is no longer new once another tab has beaten it" {
+  set_time_limit(120s)
+  is_showing = each(false, true)
+  tab = started()
+  points = finish(tab, 1)
+  if is_showing {
+    tab.click("See how you did")
+    expect standing(tab) == ("{points}", "New best score!", "{points}")
+  }
+
+  other = started()
+  better = finish(other, 8)
+  other.click("See how you did")
+  expect standing(other) == ("{better}", "New best score!", "{better}")
+
+  if not is_showing { tab.click("See how you did") }
+  expect points > 0 and standing(tab) == ("{points}", "Best score", "{better}")
+}
