@@ -12,12 +12,15 @@ fn is_warning(tab: BrowserTab) -> Bool {
   tab.has_text(css("body"), "Your changes couldn't be saved on this device.")
 }
 
-// Finds the first few bells of a rehearsal that has just begun, misses the rest, and returns its
-// score.
-fn finish(tab: BrowserTab, finds: Int) -> Int {
-  _ = play_each(tab, List.filled_by(8, i => i < finds))
+fn points_so_far(tab: BrowserTab) -> Int {
   shown = tab.texts(css(".progress .score"))[0]
   shown.cut(' ').0.to_int() else panic("{shown} is no score")
+}
+
+// Finds the first few bells of a rehearsal that has just begun, and misses the rest.
+fn finish(tab: BrowserTab, finds: Int) -> Int {
+  _ = play_each(tab, List.filled_by(8, i => i < finds))
+  points_so_far(tab)
 }
 
 fn rehearse_again(tab: BrowserTab) {
@@ -66,8 +69,9 @@ fn saved_score(tab: BrowserTab) -> Int {
   json.parse(tab.stored(:local, "best") else return 0).at("score").int()
 }
 
-// Saves a best score, as another tab would.
+// Saves a score as another tab would, which is only if it beats the saved one.
 fn save_rival(tab: BrowserTab, points: Int, is_heard: Bool = true) {
+  if points <= saved_score(tab) { return }
   tab.store(:local, "best", json.fill(`{"score":?}`, points), is_heard: is_heard)
 }
 
@@ -163,4 +167,35 @@ test "a best score is no longer new once another tab has beaten it" {
 
   if not is_showing { tab.click("See how you did") }
   expect points > 0 and standing(tab) == ("{points}", "Best score", "{better}")
+}
+
+type Arrival = before_last_answer | before_results | on_results
+
+test "a best score is new just if it beat the best when it finished, and hasn't been beaten since" {
+  set_time_limit(120s)
+  (arrival, margin, is_full) = (Arrival.all[each(0..3)], each(-1, 0, 1), each(false, true))
+  tab = started()
+  tab.set_storage_full(is_full)
+  _ = play_each(tab, List.filled_by(7, i => i == 0))
+  points = points_so_far(tab)
+  rival = points + margin
+
+  if arrival == :before_last_answer { save_rival(tab, rival) }
+  tab.click("Next chord")
+  _ = play(tab, false)
+  if arrival == :before_results { save_rival(tab, rival) }
+  tab.click("See how you did")
+  if arrival == :on_results { save_rival(tab, rival) }
+
+  // A tie goes to whichever finished first.
+  is_new = rival < points or (rival == points and arrival != :before_last_answer)
+  label = if is_new { "New best score!" } else { "Best score" }
+  expect standing(tab) == ("{points}", label, "{max(points, rival)}")
+  expect tab.count(css(".finale .record")) == (if is_new { 1 } else { 0 })
+
+  // The words don't carry over to the next rehearsal.
+  rehearse_again(tab)
+  _ = finish(tab, 0)
+  tab.click("See how you did")
+  expect standing(tab) == ("0", "Best score", "{max(points, rival)}")
 }
