@@ -22,7 +22,10 @@ pub var session: Session? = none
 pub var chosen: Bell? = none
 
 pub var shows_results = false
-pub var is_new_best = false
+
+// The last rehearsal's score, if that beat the best. Another tab may beat it in turn.
+var winning_score: Int? = none
+pub live is_new_best = @winning_score == best.score
 
 // What became of each chord that's been answered in this practice.
 pub var fates: List<Fate> = []
@@ -151,7 +154,10 @@ fn answer() {
       // This goes first, so that the answer can't take the room that it needs.
       best.save_refused()
       notebook.add_rehearsed(given)
-      if rehearsal.is_over() { @is_new_best = best.record(rehearsal.score()) }
+      if rehearsal.is_over() {
+        score = rehearsal.score()
+        @winning_score = if best.record(score) { score } else { none }
+      }
     }
     :practice(_) => @fates.push(notebook.add_practiced(given))
   }
