@@ -1,6 +1,6 @@
-import test_tabs { css, open_tab }
+import test_tabs { BoundingBox, BrowserTab, css, open_blank_tab, open_tab, wait }
 import ./listener { answer, headline, listen, started }
-import ./speaker { FakeSpeaker, Speaker, last_heard }
+import ./speaker { FakeSpeaker, Speaker, heard, last_heard, names }
 
 with test_tabs, Speaker = FakeSpeaker {}
 
@@ -39,4 +39,35 @@ test "a found bell scores its overlap, which is in the band that the ladder show
 
   tab.click("Next chord")
   expect tab.texts(css(".ladder [aria-current=true]")) == ["4 Well hidden 6 bells 55–64%"]
+}
+
+pub fn phone(width: Int, height: Int) -> BrowserTab {
+  tab = open_blank_tab()
+  tab.add_touch_screen()
+  tab.resize(width, height)
+  tab.visit("/")
+  tab
+}
+
+fn rows(tab: BrowserTab) -> List<BoundingBox> { tab.bounding_boxes(css(".omissions button")) }
+
+test "the ranking stays under a finger, so that a second tap rings the same bell" {
+  tab = phone(360, 640)
+  list = tab.bounding_box(css(".omissions"))
+  tab.scroll_by(css("h1"), 0.0, list.y + list.height - 630.0)
+  before = rows(tab)
+  expect before[0].y > 0.0 and before[4].y + before[4].height < 640.0
+
+  spot = before[1].y + 0.5 * before[1].height + 3.0
+  for _ in 0..3 {
+    tab.finger_down(css(".omissions"), 100.0, spot - tab.bounding_box(css(".omissions")).y)
+    tab.finger_up()
+    wait(700ms)
+  }
+
+  expect heard().flat_map(names) == ["C4", "C4", "C4"] and rows(tab) == before
+  for name in ["E5", "G5", "B5", "D6"] {
+    tab.tap(css(".omissions b", text: name))
+    expect last_heard() == [name] and rows(tab) == before
+  }
 }
