@@ -1,5 +1,6 @@
 import test_tabs { BoundingBox, BrowserTab, css, open_blank_tab, open_tab, wait }
 import ./listener { answer, headline, listen, started }
+import ./notebook { play_each }
 import ./speaker { FakeSpeaker, Speaker, heard, last_heard, names }
 
 with test_tabs, Speaker = FakeSpeaker {}
@@ -69,5 +70,46 @@ test "the ranking stays under a finger, so that a second tap rings the same bell
   for name in ["E5", "G5", "B5", "D6"] {
     tab.tap(css(".omissions b", text: name))
     expect last_heard() == [name] and rows(tab) == before
+  }
+}
+
+type Screen = first_screen | answered_round | review
+
+test "choosing a bell moves no row and cuts off no words, on any screen and at any width" {
+  set_time_limit(120s)
+  (screen, level) = each(
+    (Screen.first_screen, "open"),
+    (Screen.answered_round, "open"),
+    (Screen.answered_round, "buried"),
+    (Screen.review, "shaded"),
+    (Screen.review, "buried"),
+  )
+  tab = phone(320, 640)
+  if screen != :first_screen {
+    tab.type("First level", level)
+    tab.click("Start the rehearsal")
+    _ = play_each(tab, List.filled(if screen == :review { 8 } else { 1 }, false))
+  }
+
+  if screen == :review {
+    tab.click("See how you did")
+    tab.click("Review chord 1")
+  }
+
+  for width in [320, 340, 360, 375, 390, 412, 430, 480, 540, 640, 768, 861, 900, 1024, 1280] {
+    tab.resize(width, 640)
+
+    // A tap scrolls to its target, so this brings the whole list into sight.
+    for end in ["first", "last"] { tab.tap(css(".omissions li:{end}-child button")) }
+    before = rows(tab)
+    for name in tab.texts(css(".omissions b")) {
+      tab.tap(css(".omissions b", text: name))
+      expect tab.is_visible("The gap that {name} leaves") and tab.count(css(".story")) == 1
+      expect (width, rows(tab)) == (width, before)
+      expect not tab.overflows_horizontally(css("html, dialog, .panel, .panel > header, .story"))
+      story = tab.bounding_box(css(".story"))
+      panel = tab.bounding_box(css(".panel:has(.story)"))
+      expect story.y + story.height <= panel.y + panel.height
+    }
   }
 }
