@@ -1,5 +1,9 @@
 strong { color: var(--foreground) }
 
+.steady { display: grid }
+.steady > span { grid-area: 1 / 1 }
+.unseen { visibility: hidden }
+
 .legend { display: flex; gap: 14px; margin: 0; padding: 0; color: var(--muted-foreground); font-size: 0.8rem; list-style: none }
 .legend li { display: flex; align-items: center; gap: 5px; margin: 0 }
 .legend li::before { content: ""; width: 12px; height: 12px; border-radius: 3px }

@@ -27,14 +27,21 @@ pub view FullSound(chord: Chord, bell: Bell?) {
 pub view Gap(chord: Chord, bell: Bell) {
   <section class="panel">
     <header>
-      <h2>"The gap that {bell.name()} leaves"</h2>
+      <h2>
+        <Steady chord={chord} bell={bell}>
+          view words(named) { "The gap that {named.name()} leaves" }
+        </Steady>
+      </h2>
       <ul class="legend">
         <li class="gap">"gap"</li>
         <li class="covered">"covered"</li>
         <li class="others">"other bells"</li>
       </ul>
       <button class="small" on.click={game.compare(chord, bell)}>
-        <Icon name={icons.volume_2}/>"With and without {bell.name()}"
+        <Icon name={icons.volume_2}/>
+        <Steady chord={chord} bell={bell}>
+          view words(named) { "With and without {named.name()}" }
+        </Steady>
       </button>
     </header>
     <Skyline
@@ -44,10 +51,24 @@ pub view Gap(chord: Chord, bell: Bell) {
       label="{bell.name()}'s tones behind those of the other bells"
     />
     <p class="story">
-      <strong>"The others cover {overlap_in(chord, bell)}% of {bell.name()}. "</strong>
-      "{cover_sentence(bell, chord.without(bell))} {clue_sentence(bell, chord.without(bell))}"
+      <Steady chord={chord} bell={bell}>
+        view words(named) {
+          rest = chord.without(named)
+          <strong>"The others cover {overlap_in(chord, named)}% of {named.name()}. "</strong>
+          "{cover_sentence(named, rest)} {clue_sentence(named, rest)}"
+        }
+      </Steady>
     </p>
   </section>
+}
+
+// Shows one bell's words, with room for any other's. So the panel keeps its size when a bell is
+// chosen, and the ranking stays under the finger that chose it.
+view Steady(chord: Chord, bell: Bell, words: view(Bell)) {
+  <span class="steady">
+    <span>words(bell)</span>
+    for other in chord.bells { <span class="unseen">words(other)</span> }
+  </span>
 }
 
 fn cover_sentence(bell: Bell, rest: [Bell]) -> Text {
