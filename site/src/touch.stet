@@ -1,0 +1,1 @@
+// Taps on the bells by several fingers at once.
