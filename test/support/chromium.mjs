@@ -35,7 +35,7 @@ function connect(browser) {
 }
 
 // Opens a tab that runs `prepare` before the site's own code. Returns a function that works out an
-// expression there, and one that waits for a condition.
+// expression there, one that waits for a condition, and one that sends it a DevTools command.
 async function openTab(send, address, prepare) {
   const { targetId } = await send("Target.createTarget", { url: "about:blank" });
   const { sessionId } = await send("Target.attachToTarget", { targetId, flatten: true });
@@ -52,7 +52,7 @@ async function openTab(send, address, prepare) {
   await tab("Page.addScriptToEvaluateOnNewDocument", { source: `(${prepare})()` });
   await tab("Page.navigate", { url: address });
   await until(`document.querySelector(".words h2") !== null`);
-  return { run, until };
+  return { run, until, send: tab };
 }
 
 // Calls `play` with a tab that shows the first screen, and fails if that takes over `seconds`.
