@@ -15,6 +15,7 @@ import ./round { Round }
 import ./session { Session }
 import ./speaker { BrowserSpeaker, Speaker }
 import ./strike
+import ./touch
 import ./welcome { Welcome }
 
 with Speaker = BrowserSpeaker {}
@@ -106,7 +107,7 @@ claim before game.leave() {
 }
 
 view Page() {
-  <main class="page" on.keydown={keys.press(event)}>
+  <main class="page" on.keydown={keys.press(event)} on.mount={touch.follow_fingers()}>
     <Header/>
     if playback.is_mute {
       <p class="alert danger" role="alert">"This browser can't play sound, so try another."</p>

@@ -3,6 +3,7 @@ import ./bell { Bell }
 import ./chord { Chord }
 import ./overlap { ranking }
 import ./rehearsal { Answer }
+import ./touch
 
 pub view Omissions(chord: Chord, chosen: Bell, answer: read Answer? = none, on.choose: Bell) {
   <section class="panel">
@@ -16,6 +17,7 @@ pub view Omissions(chord: Chord, chosen: Bell, answer: read Answer? = none, on.c
             aria-label="{bell.name()}, {omission.overlap}% covered"
             aria-pressed={bell == chosen}
             on.click={on.choose(bell)}
+            on.touchend={for _ in 0..touch.end_taps(event.handle) { on.choose(bell) }}
           >
             <b>{bell.name()}</b>
             <span class="track"><span class="bar" style.width="{omission.overlap}%"></span></span>

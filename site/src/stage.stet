@@ -4,6 +4,7 @@ import ./chord { Chord }
 import ./handbell { Handbell, Metals }
 import ./playback
 import ./rehearsal { Answer }
+import ./touch
 import ./wilfred { Wilfred }
 
 // `children` are the words above the bells. In the dark no bell moves, so that nobody can see which
@@ -34,6 +35,7 @@ pub view Stage(
           aria-pressed={chosen == bell}
           aria-disabled={is_waiting}
           on.click={on.ring(bell)}
+          on.touchend={for _ in 0..touch.end_taps(event.handle) { on.ring(bell) }}
         />
       }
     </div>
