@@ -1,5 +1,6 @@
 #!/usr/bin/env node
-// Lands and lifts several fingers in the same instant, which a page test can't do.
+// Lands and lifts several fingers in the same instant, and taps just before and after a scroll. A
+// page test can't be that quick.
 import assert from "node:assert/strict";
 import { setTimeout as sleep } from "node:timers/promises";
 import { withSite } from "./support/chromium.mjs";
@@ -34,4 +35,17 @@ await withSite({ prepare, seconds: 55 }, async ({ run, send }) => {
     const chosen = await run(`[...document.querySelectorAll(".ringer")].findIndex(it => it.ariaPressed === "true")`);
     assert(places.includes(chosen), `bell ${chosen} was chosen by fingers on bells ${places}`);
   }
+
+  // Each row of the ranking is scrolled to the same spot, so the taps look like a double tap.
+  await run("strikes = 0");
+  for (const place of [0, 1, 2]) {
+    const row = `document.querySelectorAll(".omissions button")[${place}]`;
+    await run(`scrollBy(0, ${row}.getBoundingClientRect().y - 760), new Promise(requestAnimationFrame)`);
+    await send("Input.dispatchTouchEvent", { type: "touchStart", touchPoints: [{ x: 100, y: 780 }] });
+    await send("Input.dispatchTouchEvent", { type: "touchEnd", touchPoints: [] });
+    await sleep(80);
+  }
+
+  await sleep(500);
+  assert.equal(await run("strikes"), 3, "strikes by quick taps on three rows of the ranking");
 });
