@@ -16,6 +16,7 @@ pub view Omissions(chord: Chord, chosen: Bell, answer: read Answer? = none, on.c
             class="plain"
             aria-label="{bell.name()}, {omission.overlap}% covered"
             aria-pressed={bell == chosen}
+            data-allow-double-press=""
             on.click={on.choose(bell)}
             on.touchend={for _ in 0..touch.end_taps(event.handle) { on.choose(bell) }}
           >
