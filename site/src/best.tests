@@ -2,8 +2,7 @@
 import json
 import random
 import test_tabs { BrowserTab, css, open_tab }
-import ./listener { answer, listen, started }
-import ./notebook { entry, leave, play, play_each, store, tallies }
+import ./listener { entry, leave, play, play_each, started, store, tallies }
 import ./speaker { FakeSpeaker, Speaker }
 
 with test_tabs, Speaker = FakeSpeaker {}
@@ -145,7 +144,7 @@ test "the best score is saved and shown as a plain model says, with full storage
 }
 
 // The results' score, and then the label and the figure of the best.
-fn standing(tab: BrowserTab) -> (Text, Text, Text) {
+fn final_scores(tab: BrowserTab) -> (Text, Text, Text) {
   figures = tab.texts(css(".finale dd"))
   (figures[0], tab.texts(css(".finale dt"))[3], figures[3])
 }
@@ -157,16 +156,16 @@ test "a best score is no longer new once another tab has beaten it" {
   points = finish(tab, 1)
   if is_showing {
     tab.click("See how you did")
-    expect standing(tab) == ("{points}", "New best score!", "{points}")
+    expect final_scores(tab) == ("{points}", "New best score!", "{points}")
   }
 
   other = started()
   better = finish(other, 8)
   other.click("See how you did")
-  expect standing(other) == ("{better}", "New best score!", "{better}")
+  expect final_scores(other) == ("{better}", "New best score!", "{better}")
 
   if not is_showing { tab.click("See how you did") }
-  expect points > 0 and standing(tab) == ("{points}", "Best score", "{better}")
+  expect points > 0 and final_scores(tab) == ("{points}", "Best score", "{better}")
 }
 
 type Arrival = before_last_answer | before_results | on_results
@@ -190,12 +189,12 @@ test "a best score is new just if it beat the best when it finished, and hasn't 
   // A tie goes to whichever finished first.
   is_new = rival < points or (rival == points and arrival != :before_last_answer)
   label = if is_new { "New best score!" } else { "Best score" }
-  expect standing(tab) == ("{points}", label, "{max(points, rival)}")
+  expect final_scores(tab) == ("{points}", label, "{max(points, rival)}")
   expect tab.count(css(".finale .record")) == (if is_new { 1 } else { 0 })
 
   // The words don't carry over to the next rehearsal.
   rehearse_again(tab)
   _ = finish(tab, 0)
   tab.click("See how you did")
-  expect standing(tab) == ("0", "Best score", "{max(points, rival)}")
+  expect final_scores(tab) == ("0", "Best score", "{max(points, rival)}")
 }

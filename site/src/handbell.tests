@@ -1,8 +1,6 @@
 // A bell's picture is redrawn at each strike, which mustn't cost a click on it.
 import test_tabs { BrowserTab, css, wait }
-import ./listener { answer, listen }
-import ./notebook { entry }
-import ./session { practicing }
+import ./listener { answer, chosen_bells, entry, listen, practicing }
 import ./speaker { FakeSpeaker, Speaker, heard, names }
 
 with test_tabs, Speaker = FakeSpeaker {}
@@ -85,7 +83,7 @@ test "a click on any part of a bell rings it once and chooses it, whatever sound
       before = heard().size
       tab.pointer_up()
       expect (interlude, struck_since(before)) == (interlude, ["E♭5"])
-      expect tab.texts(css(".ringer[aria-pressed=true] .name")) == ["E♭5"]
+      expect chosen_bells(tab) == ["E♭5"]
     }
   }
 }

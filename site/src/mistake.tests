@@ -1,7 +1,5 @@
 import test_tabs { BrowserTab, css, wait }
-import ./listener { answer, listen, started }
-import ./notebook { entry, play, play_each }
-import ./session { practicing }
+import ./listener { answer, entry, listen, missing_g4, play, play_each, practicing, started }
 import ./speaker { FakeSpeaker, Speaker, heard, names }
 import ./synth { render }
 
@@ -30,12 +28,7 @@ fn hear_mistake(tab: BrowserTab, guess: Str, missing: Str) -> List<Text> {
 
 test "it plays the chord without the guess and then without the missing bell, in a review too" {
   set_time_limit(120s)
-  tab = practicing([entry("F4 G4 E♭5 C6")])
-  while listen().missing() != "G4" {
-    tab.click("Start over")
-    tab.click("Practice missed chords (1)")
-  }
-
+  tab = missing_g4()
   answer(tab, "C6")
   expect hear_mistake(tab, "C6", "G4") == ["F4 G4 E♭5", "F4 E♭5 C6"]
 

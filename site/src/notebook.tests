@@ -1,61 +1,18 @@
 import json
 import test_tabs { BrowserTab, css, open_tab }
-import ./bell { Bell, bells }
-import ./listener { answer, listen, started }
+import ./listener {
+  answer, chords_of, entry, leave, listed, listen, play, play_each, started, store, tallies,
+  untried,
+}
 import ./speaker { FakeSpeaker, Speaker }
 
 with test_tabs, Speaker = FakeSpeaker {}
-
-pub const untried = "Not tried yet"
-
-pub fn tallies(tab: BrowserTab) -> List<Text> { tab.texts(css(".tallies dd")) }
-
-// A chord as it's saved, from names such as "C4 G4 E6".
-pub fn entry(names: Str, has_find: Bool = false) -> Text {
-  json.fill(`{"pitches":?,"has_find":?}`, bells(names).map(bell => bell.pitch), has_find)
-}
-
-pub fn store(tab: BrowserTab, entries: [Text], marks: Str = "[]") {
-  tab.store(:local, "notebook", "\{\"missed\":[{entries.join(",")}],\"marks\":{marks}}")
-}
-
-// The names in each saved chord, with a star after one that has a find.
-pub fn listed(tab: BrowserTab) -> List<Text> {
-  document = json.parse(tab.stored(:local, "notebook") else return [])
-  document.at("missed").items().map(item => {
-    names = item.at("pitches").items().map(pitch => (Bell { pitch: pitch.int() }).name())
-    names.join(" ") + (if item.at("has_find").bool() { "*" } else { "" })
-  })
-}
-
-// Answers the round that has just begun, and returns the names in its chord.
-pub fn play(tab: BrowserTab, is_right: Bool) -> Text {
-  chords = listen()
-  answer(tab, if is_right { chords.missing() } else { chords.second[0] })
-  chords.first.join(" ")
-}
-
-// The same for several rounds. It stops at the last one's answer.
-pub fn play_each(tab: BrowserTab, rights: [Bool]) -> List<Text> {
-  var chords = List<Text>()
-  for i, is_right in rights {
-    if i > 0 { tab.click("Next chord") }
-    chords.push(play(tab, is_right))
-  }
-
-  chords
-}
-
-pub fn leave(tab: BrowserTab) {
-  tab.click("Start over")
-  tab.click("Leave")
-}
 
 test "each answer is saved as it's given, though the rehearsal is abandoned" {
   tab = open_tab("/")
   expect tallies(tab) == [untried; 5]
   tab.click("Start the rehearsal")
-  chords = play_each(tab, [true, true, false, false])
+  chords = chords_of(play_each(tab, [true, true, false, false]))
   expect listed(tab) == chords[2..]
 
   if each(true, false) { leave(tab) }
@@ -89,7 +46,7 @@ test "another tab's answer counts even if this one hasn't heard of it" {
   tab = started(level: "shaded")
   theirs = "\{\"missed\":[{entry("C4 G4 E6")}],\"marks\":[[false],[true]]}"
   tab.store(:local, "notebook", theirs, is_heard: false)
-  chord = play(tab, false)
+  chord = play(tab, false).chord
   leave(tab)
   expect listed(tab) == ["C4 G4 E6", chord] and tallies(tab)[..2] == ["0 of 1", "1 of 2"]
 }
@@ -111,7 +68,7 @@ test "a damaged chord or level costs no other, and doesn't stop the next save" {
   expect tallies(tab) == ["1 of 1", untried, "1 of 2", untried, untried]
 
   tab.click("Start the rehearsal")
-  chord = play(tab, false)
+  chord = play(tab, false).chord
   expect listed(tab) == ["F4 G4 E♭5 C6*", chord]
 }
 
@@ -121,14 +78,14 @@ test "saved text of the wrong shape counts as a new browser's" {
   if each(true, false) { tab.reload() }
   expect tallies(tab) == [untried; 5]
   tab.click("Start the rehearsal")
-  chord = play(tab, false)
+  chord = play(tab, false).chord
   expect listed(tab) == [chord]
 }
 
 test "if saving is refused the record goes on, and the next save that works has it all" {
   tab = started()
   tab.set_storage_full(true)
-  chords = play_each(tab, [false, false])
+  chords = chords_of(play_each(tab, [false, false]))
   leave(tab)
   expect tallies(tab)[0] == "0 of 2" and listed(tab) == []
 

@@ -1,6 +1,5 @@
 import test_tabs { BoundingBox, BrowserTab, css, open_blank_tab, open_tab, wait }
-import ./listener { answer, headline, listen, started }
-import ./notebook { play_each }
+import ./listener { answer, chosen_overlap, headline, listen, phone, play_each, started }
 import ./speaker { FakeSpeaker, Speaker, heard, last_heard, names }
 
 with test_tabs, Speaker = FakeSpeaker {}
@@ -33,21 +32,12 @@ test "a found bell scores its overlap, which is in the band that the ladder show
   expect tab.texts(css(".ladder [aria-current=true]")) == ["3 Tucked in 5 bells 40–54%"]
 
   answer(tab, missing)
-  shown = tab.texts(css(".omissions [aria-pressed=true] .number"))[0]
-  overlap = shown.replace("%", "").to_int() else panic("{shown} is no percentage")
+  overlap = chosen_overlap(tab)
   expect 40 <= overlap <= 54
   expect headline(tab) == "Yes, it was {missing}. {overlap} points!"
 
   tab.click("Next chord")
   expect tab.texts(css(".ladder [aria-current=true]")) == ["4 Well hidden 6 bells 55–64%"]
-}
-
-pub fn phone(width: Int, height: Int) -> BrowserTab {
-  tab = open_blank_tab()
-  tab.add_touch_screen()
-  tab.resize(width, height)
-  tab.visit("/")
-  tab
 }
 
 fn rows(tab: BrowserTab) -> List<BoundingBox> { tab.bounding_boxes(css(".omissions button")) }

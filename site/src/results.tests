@@ -1,27 +1,8 @@
 import test_tabs { BrowserTab, css, open_tab, role, wait }
-import ./listener { answer, listen, started }
+import ./listener { Played, answer, listen, play_each, started }
 import ./speaker { FakeSpeaker, Speaker, heard, last_heard }
 
 with test_tabs, Speaker = FakeSpeaker {}
-
-// One round as the listener saw it.
-data Played { bell_count: Int, missing: Text, guess: Text, overlap: Int }
-
-// Plays every round, rightly or wrongly, and stops at the last one's answer.
-fn play_through(tab: BrowserTab, rights: [Bool]) -> List<Played> {
-  var played = List<Played>()
-  for i, is_right in rights {
-    if i > 0 { tab.click("Next chord") }
-    chords = listen()
-    guess = if is_right { chords.missing() } else { chords.second[0] }
-    answer(tab, guess)
-    shown = tab.texts(css(".omissions [aria-pressed=true] .number"))[0]
-    overlap = shown.replace("%", "").to_int() else panic("{shown} is no percentage")
-    played.push(Played { bell_count: chords.first.size, missing: chords.missing(), guess, overlap })
-  }
-
-  played
-}
 
 fn points(round: Played) -> Int {
   if round.guess == round.missing { round.overlap } else { 0 }
@@ -29,7 +10,7 @@ fn points(round: Played) -> Int {
 
 test "a whole rehearsal is added up, listed and remembered" {
   tab = started()
-  played = play_through(tab, [true, true, true, true, false, false, true, false])
+  played = play_each(tab, [true, true, true, true, false, false, true, false])
   score = played.sum(points)
   expect played.map(round => round.bell_count) == [3, 4, 5, 6, 7, 6, 5, 6]
   expect tab.texts(css(".progress > :is(span, b)")) == ["Chord 8 of 8", "{score} points"]
@@ -53,7 +34,7 @@ test "a whole rehearsal is added up, listed and remembered" {
 test "a worse rehearsal leaves the best score alone, and the next starts afresh" {
   tab = started()
   tab.store(:local, "best", `{"score":120}`)
-  _ = play_through(tab, [false; 8])
+  _ = play_each(tab, [false; 8])
   tab.click("See how you did")
   expect tab.texts(css(".finale dd")) == ["0", "0 of 8", "None", "120"]
   expect not tab.is_visible("New best score!")
@@ -65,7 +46,7 @@ test "a worse rehearsal leaves the best score alone, and the next starts afresh"
 
 test "a best score that another tab sets meanwhile stands, unless it's beaten" {
   tab = started(level: "tucked")
-  score = play_through(tab, [true; 7]).sum(points)
+  score = play_each(tab, [true; 7]).sum(points)
   tab.click("Next chord")
   wrong = listen().second[0]
 
@@ -81,7 +62,7 @@ test "a best score that another tab sets meanwhile stands, unless it's beaten" {
 
 test "a round can be reviewed, even after the table is sorted" {
   tab = started(level: "buried")
-  played = play_through(tab, [false; 8])
+  played = play_each(tab, [false; 8])
   tab.click("See how you did")
   tab.click("Covered")
   tab.click("Review chord 2")
@@ -98,7 +79,7 @@ test "a round can be reviewed, even after the table is sorted" {
 
 test "a review rings any of its bells, and the round's keys rest once it's over" {
   tab = started()
-  played = play_through(tab, [true; 8])
+  played = play_each(tab, [true; 8])
   tab.click("See how you did")
   expect tab.is_visible("Wilfred has nowhere left to hide.")
   before = heard().size
@@ -125,7 +106,7 @@ test "starting over in the middle of the first chord silences the choir, and fre
 
 test "starting over asks before it throws away answers" {
   tab = started()
-  _ = play_through(tab, [true])
+  _ = play_each(tab, [true])
   tab.click("Start over")
   tab.click("Stay")
   expect tab.count(css(".found")) == 1
@@ -136,7 +117,7 @@ test "starting over asks before it throws away answers" {
 
 test "starting over after the last answer asks before it throws away the results" {
   tab = started()
-  _ = play_through(tab, [true; 8])
+  _ = play_each(tab, [true; 8])
   tab.click("Start over")
   expect tab.has_text(css("dialog"), "You won't see its results.")
   tab.click("Stay")
@@ -146,7 +127,7 @@ test "starting over after the last answer asks before it throws away the results
 
 test "a reload asks before it throws away answers" {
   tab = started()
-  _ = play_through(tab, [true])
+  _ = play_each(tab, [true])
   tab.reload()
   expect tab.browser_messages() == ["Leave site?"]
 }
@@ -156,7 +137,7 @@ test "every way out asks first just when there are answers whose results haven't
   (answer_count, next_step) =
     each((0, ""), (1, ""), (1, "Next chord"), (7, "Next chord"), (8, ""), (8, "See how you did"))
   tab = started()
-  _ = play_through(tab, List.filled(answer_count, false))
+  _ = play_each(tab, List.filled(answer_count, false))
   if next_step != "" { tab.click(next_step) }
 
   is_on_results = next_step == "See how you did"

@@ -1,8 +1,10 @@
 import json
 import test_tabs { BrowserTab, css, open_tab }
-import ./listener { answer, headline, listen, started }
+import ./listener {
+  answer, caption, chords_of, entry, headline, leave, listed, listen, play, play_each, practicing,
+  started, store, tallies, untried,
+}
 import ./misses { some_rounds }
-import ./notebook { entry, leave, listed, play, play_each, store, tallies, untried }
 import ./speaker { FakeSpeaker, Speaker }
 
 with test_tabs, Speaker = FakeSpeaker {}
@@ -14,39 +16,29 @@ fn offer(tab: BrowserTab) -> List<Text> { tab.texts(css("button", showing: "Prac
 
 fn practice(tab: BrowserTab, count: Int) { tab.click("Practice missed chords ({count})") }
 
-// Opens the page with these chords listed, and starts a practice.
-pub fn practicing(entries: [Text]) -> BrowserTab {
-  tab = open_tab("/")
-  store(tab, entries)
-  practice(tab, entries.size)
-  tab
-}
-
 fn figures(tab: BrowserTab) -> List<Text> {
   tab.click("See how you did")
   tab.texts(css(".finale dd"))
 }
-
-fn fate(tab: BrowserTab) -> Text { tab.texts(css(".words p")).join(" ") }
 
 test "a rehearsal's misses are practiced until they're cleared, and the record stays as it was" {
   set_time_limit(120s)
   tab = open_tab("/")
   expect offer(tab) == []
   tab.click("Start the rehearsal")
-  missed = play_each(tab, [true, true, false, false])[2..].list()
+  missed = chords_of(play_each(tab, [true, true, false, false]))[2..].list()
   leave(tab)
   tab.reload()
   expect missed.map(chord => chord.split(' ').list().size) == [5, 4]
 
   practice(tab, 2)
-  expect play_each(tab, [true, false]) == missed
+  expect chords_of(play_each(tab, [true, false])) == missed
   expect figures(tab) == ["1 of 2", "0", "2"]
   practice(tab, 2)
-  expect play_each(tab, [true, true]) == missed
+  expect chords_of(play_each(tab, [true, true])) == missed
   expect figures(tab) == ["2 of 2", "1", "1"] and listed(tab) == ["{missed[1]}*"]
   practice(tab, 1)
-  expect play(tab, true) == missed[1]
+  expect play(tab, true).chord == missed[1]
   expect figures(tab) == ["1 of 1", "1", "0"] and offer(tab) == []
 
   tab.click("Back to the start")
@@ -58,10 +50,10 @@ test "of ten chords, two practices clear six, and eight finds make no best score
   set_time_limit(120s)
   chords = some_rounds(10).map(round => round.chord.bells.map(bell => bell.name()).join(" "))
   tab = practicing(chords.map(chord => entry(chord)))
-  expect play_each(tab, [true; 8]) == chords[..8]
+  expect chords_of(play_each(tab, [true; 8])) == chords[..8]
   expect figures(tab) == ["8 of 8", "0", "10"]
   practice(tab, 10)
-  expect play_each(tab, [true; 8]) == chords[8..] + chords[..6]
+  expect chords_of(play_each(tab, [true; 8])) == chords[8..] + chords[..6]
   expect figures(tab) == ["8 of 8", "6", "4"]
   expect listed(tab) == chords[6..].map(chord => "{chord}*") and tab.stored(:local, "best") is none
 }
@@ -74,7 +66,7 @@ test "each answer says what became of its chord, and saves that at once" {
   )
   tab = practicing([entry(four, has_find: has_find), entry(three)])
   _ = play(tab, is_right)
-  expect fate(tab).ends_with(words) and listed(tab).join(", ") == after
+  expect caption(tab).ends_with(words) and listed(tab).join(", ") == after
 }
 
 test "a practice keeps its chords when another tab clears one, and then only a miss counts" {
@@ -87,12 +79,12 @@ test "a practice keeps its chords when another tab clears one, and then only a m
 
   tab.click("Hear both")
   if each(true, false) {
-    expect play(tab, true) == three and listed(tab) == [four]
-    expect fate(tab) == "This chord was no longer on your list, so nothing has changed."
+    expect play(tab, true).chord == three and listed(tab) == [four]
+    expect caption(tab) == "This chord was no longer on your list, so nothing has changed."
     tab.click("Next chord")
-    expect play(tab, true) == four and figures(tab) == ["2 of 2", "0", "1"]
+    expect play(tab, true).chord == four and figures(tab) == ["2 of 2", "0", "1"]
   } else {
-    expect play(tab, false) == three and listed(tab) == [four, three]
+    expect play(tab, false).chord == three and listed(tab) == [four, three]
   }
 }
 
@@ -140,15 +132,15 @@ test "the missing bell is drawn afresh, in a practice's first round and in a lat
 test "a rehearsal's results offer a practice, and a rehearsal after one has its points again" {
   set_time_limit(120s)
   tab = started()
-  chords = play_each(tab, [false; 8])
+  chords = chords_of(play_each(tab, [false; 8]))
   tab.click("See how you did")
   practice(tab, 8)
-  expect tab.count(css("dialog")) == 0 and play(tab, true) == chords[0]
+  expect tab.count(css("dialog")) == 0 and play(tab, true).chord == chords[0]
 
   leave(tab)
   tab.click("Start the rehearsal")
   _ = play(tab, true)
-  expect headline(tab).ends_with("!") and fate(tab).starts_with("Wilfred")
+  expect headline(tab).ends_with("!") and caption(tab).starts_with("Wilfred")
 }
 
 test "leaving a practice asks just when there are unseen results, and keeps its answers" {
@@ -201,11 +193,12 @@ test "an edited list offers just its fair chords, once each" {
 test "if saving is refused, a miss can still be practiced and cleared" {
   tab = started()
   tab.set_storage_full(true)
-  chord = play(tab, false)
+  chord = play(tab, false).chord
   leave(tab)
   for cleared in [0, 1] {
     practice(tab, 1)
-    expect play(tab, true) == chord and figures(tab) == ["1 of 1", "{cleared}", "{1 - cleared}"]
+    expect play(tab, true).chord == chord
+      and figures(tab) == ["1 of 1", "{cleared}", "{1 - cleared}"]
   }
 
   tab.click("Back to the start")

@@ -1,9 +1,7 @@
 // Bells that ring on, as the stage shows them and as the speaker is asked to play them.
 import random
 import test_tabs { BrowserTab, css, open_tab, wait }
-import ./listener { answer, headline, listen, started }
-import ./notebook { entry }
-import ./session { practicing }
+import ./listener { answer, chosen_bells, entry, headline, listen, missing_g4, practicing, started }
 import ./speaker { FakeSpeaker, Speaker, heard, last_heard, last_mix }
 
 with test_tabs, Speaker = FakeSpeaker {}
@@ -29,23 +27,12 @@ fn expect_shown(tab: BrowserTab, spans: [(Text, Duration)]) {
   expect shown(tab) == ""
 }
 
-// A practice of F4 G4 E♭5 C6, whose two chords have just ended.
-fn missing_g4() -> BrowserTab {
-  tab = practicing([entry("F4 G4 E♭5 C6")])
-  while listen().missing() != "G4" {
-    tab.click("Start over")
-    tab.click("Practice missed chords (1)")
-  }
-
-  tab
-}
-
 test "a bell rings on under the next, which becomes the chosen one" {
   tab = open_tab("/")
   ring_each(tab, "C4 G5", apart: 500ms)
   expect last_mix() == "C4 G5" and heard().map(strike => strike.softening) == [4, 4]
   expect_shown(tab, [("C4 G5", 1400ms), ("G5", 500ms)])
-  expect tab.texts(css(".ringer[aria-pressed=true] .name")) == ["G5"]
+  expect chosen_bells(tab) == ["G5"]
   expect tab.is_visible("The gap that G5 leaves")
 }
 
@@ -150,7 +137,7 @@ test "no bell rings on into a new round, from the first screen or from the round
   expect last_mix() == shown(tab) and last_heard().size == 3
 }
 
-fn standing(tab: BrowserTab) -> (List<Text>, Text?, Text?) {
+fn progress_and_storage(tab: BrowserTab) -> (List<Text>, Text?, Text?) {
   (tab.texts(css(".progress")), tab.stored(:local, "notebook"), tab.stored(:local, "best"))
 }
 
@@ -161,12 +148,12 @@ test "ringing bells changes neither the score, the list nor the record" {
   chords = listen()
   if each(false, true) { answer(tab, chords.second[0]) }
 
-  before = standing(tab)
+  before = progress_and_storage(tab)
   ring_each(tab, chords.first.join(" "))
   for key in ["4", "3", "2", "1"] { tab.press(key) }
   expect tab.count(css(".ringing")) == 3
   wait(5s)
-  expect standing(tab) == before
+  expect progress_and_storage(tab) == before
 }
 
 // Times are in fifths of a bell's ring, so that a strike often comes just as a bell ends.

@@ -1,17 +1,12 @@
 // Fingers on the bells, as Chromium's imitation of a phone takes them.
 import random
 import test_tabs { BrowserTab, css, wait }
-import ./listener { listen }
-import ./notebook { entry, play }
-import ./omissions { phone }
-import ./session { practicing }
+import ./listener { chosen_bells, entry, listen, phone, play, practicing }
 import ./speaker { FakeSpeaker, Speaker, heard, last_mix, names }
 
 with test_tabs, Speaker = FakeSpeaker {}
 
 fn struck() -> List<Text> { heard().flat_map(names) }
-
-fn chosen(tab: BrowserTab) -> List<Text> { tab.texts(css(".ringer[aria-pressed=true] .name")) }
 
 test "two fingers on two bells ring both, and the one that lifts last is chosen" {
   tab = phone(390, 844)
@@ -21,7 +16,7 @@ test "two fingers on two bells ring both, and the one that lifts last is chosen"
   tab.finger_down("Ring G5", 35.0, 50.0, finger: 2)
   tab.finger_up()
   tab.finger_up(finger: 2)
-  expect struck() == ["B5", "C4", "G5"] and last_mix() == "C4 G5" and chosen(tab) == ["G5"]
+  expect struck() == ["B5", "C4", "G5"] and last_mix() == "C4 G5" and chosen_bells(tab) == ["G5"]
 }
 
 test "one finger's tap strikes a bell once, and its swipe strikes nothing" {
@@ -69,7 +64,7 @@ test "each finger's tap rings its bell once as it lifts, whatever the other fing
       resting[finger] = place
     }
 
-    expect struck() == expected and chosen(tab) == [expected.last() else "G5"]
+    expect struck() == expected and chosen_bells(tab) == [expected.last() else "G5"]
     expect tab.count(css(".ringing")) <= 3
   }
 }
