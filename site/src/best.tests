@@ -1,8 +1,8 @@
-// The best score, when storage is full and when other tabs are playing too.
+// The best score, also when storage is full and when other tabs are playing.
 import json
 import random
 import test_tabs { BrowserTab, css, open_tab }
-import ./listener { entry, leave, play, play_each, started, store, tallies }
+import ./listener { answer, entry, leave, listen, play, play_each, started, store, tallies }
 import ./speaker { FakeSpeaker, Speaker }
 
 with test_tabs, Speaker = FakeSpeaker {}
@@ -25,6 +25,41 @@ fn finish(tab: BrowserTab, finds: Int) -> Int {
 fn rehearse_again(tab: BrowserTab) {
   tab.click("Rehearse again")
   tab.click("Start the rehearsal")
+}
+
+test "a worse rehearsal leaves the best score alone, and the next starts afresh" {
+  tab = started()
+  tab.store(:local, "best", `{"score":120}`)
+  _ = play_each(tab, [false; 8])
+  tab.click("See how you did")
+  expect tab.texts(css(".finale dd")) == ["0", "0 of 8", "None", "120"]
+  expect not tab.is_visible("New best score!")
+
+  rehearse_again(tab)
+  expect tab.is_visible("Chord 1 of 8") and tab.count(css(".missed")) == 0
+}
+
+test "a best score that another tab sets meanwhile stands, unless it's beaten" {
+  tab = started(level: "tucked")
+  points = play_each(tab, [true; 7]).sum(round => round.overlap)
+  tab.click("Next chord")
+  wrong = listen().second[0]
+
+  // This tab isn't told, as when both finish at the same moment.
+  rival = points + each(-1, 0, 1)
+  tab.store(:local, "best", "\{\"score\":{rival}}", is_heard: false)
+  answer(tab, wrong)
+  tab.click("See how you did")
+  expect tab.is_visible("New best score!") == (rival < points)
+  tab.reload()
+  expect tab.is_visible("Best score: {max(points, rival)}")
+}
+
+test "a damaged best score counts as none" {
+  tab = open_tab("/")
+  tab.store(:local, "best", each("nonsense", `{"score":-5}`))
+  tab.reload()
+  expect tab.texts(css(".page > header span")) == []
 }
 
 // A tab that shows the results of a rehearsal which there was no room for. There's room now.

@@ -1,4 +1,4 @@
-// A bell's picture is redrawn at each strike, which mustn't cost a click on it.
+// Clicks on the bells. A bell's picture is redrawn at each strike, which mustn't cost a click on it.
 import test_tabs { BrowserTab, css, wait }
 import ./listener { answer, chosen_bells, entry, listen, practicing }
 import ./speaker { FakeSpeaker, Speaker, heard, names }

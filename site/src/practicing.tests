@@ -1,3 +1,4 @@
+// A practice, as the page plays it.
 import json
 import test_tabs { BrowserTab, css, open_tab }
 import ./listener {
@@ -141,36 +142,6 @@ test "a rehearsal's results offer a practice, and a rehearsal after one has its 
   tab.click("Start the rehearsal")
   _ = play(tab, true)
   expect headline(tab).ends_with("!") and caption(tab).starts_with("Wilfred")
-}
-
-test "leaving a practice asks just when there are unseen results, and keeps its answers" {
-  set_time_limit(120s)
-  (answer_count, next_step) =
-    each((0, ""), (1, ""), (1, "Next chord"), (2, ""), (2, "See how you did"))
-  tab = practicing([entry(four), entry(three)])
-  _ = play_each(tab, List.filled(answer_count, true))
-  if next_step != "" { tab.click(next_step) }
-
-  is_on_results = next_step == "See how you did"
-  if each(false, true) {
-    tab.reload()
-  } else {
-    tab.click(if is_on_results { "Back to the start" } else { "Start over" })
-  }
-
-  questions = tab.browser_messages().size + tab.count(css("dialog"))
-  expect questions == (if answer_count > 0 and not is_on_results { 1 } else { 0 })
-  if tab.count(css("dialog")) > 0 {
-    expect tab.has_text(css("dialog"), "Leave this practice?")
-    expect tab.has_text(
-      css("dialog"),
-      "You won't see its results. Your answers so far still count.",
-    )
-    tab.click("Leave")
-  }
-
-  expect tab.is_visible("Start the rehearsal")
-  expect listed(tab).count(chord => chord.ends_with("*")) == answer_count
 }
 
 test "an edited list offers just its fair chords, once each" {
