@@ -110,11 +110,11 @@ test "each step of softening takes off one decibel" {
     .is_near(-20.915 - F64(softening), 0.01)
 }
 
-test "the loudest chords never clip, and they start and end in silence" {
+// That they never clip is tested in headroom.tests.
+test "the loudest chords start and end in silence" {
   round = compose(each(Level.all), each(0..8))
   for bells in [round.chord.bells, round.second_chord()] {
     samples = render(Strike { bells, softening: 0 })
-    expect samples.all(sample => sample.abs() < 1.0)
     expect samples[0] == 0.0 and samples[samples.size - 1].abs() < 0.0001
   }
 }
