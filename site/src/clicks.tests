@@ -1,5 +1,6 @@
-// Clicks on the bells. A bell's picture is redrawn at each strike, which mustn't cost a click on it.
-import test_tabs { BrowserTab, css, wait }
+// Clicks on the bells. A bell's picture is redrawn at each strike, which mustn't cost a click on
+// it.
+import test_tabs { BrowserTab, css, open_tab, role, wait }
 import ./listener { answer, chosen_bells, entry, listen, practicing }
 import ./speaker { FakeSpeaker, Speaker, heard, names }
 
@@ -96,4 +97,23 @@ test "a click that begins in the first hearing rings its bell just if it ends af
   tab.pointer_up()
   wait(5s)
   expect struck_since(2) == List.filled(struck, "E♭5")
+}
+
+test "a double click on the help's Close doesn't ring the bell that it uncovers" {
+  tab = open_tab("/")
+  tab.resize(1280, 1200)
+  tab.click("How it works")
+  (close, ringer) = (tab.bounding_box("Close"), tab.bounding_box(css("[aria-label='Ring D6']")))
+  across = close.x + 0.5 * close.width - ringer.x
+  down = close.y + 0.5 * close.height - ringer.y
+  expect 0.0 < across < ringer.width and 0.0 < down < ringer.height
+
+  tab.double_click("Close")
+  expect tab.count(role(:dialog)) == 0 and struck_since(0) == [] and chosen_bells(tab) == ["G5"]
+
+  wait(1s)
+  tab.point_at("Ring D6", across, down)
+  tab.pointer_down()
+  tab.pointer_up()
+  expect struck_since(0) == ["D6"] and chosen_bells(tab) == ["D6"]
 }

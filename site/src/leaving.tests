@@ -21,6 +21,8 @@ test "starting over asks before it throws away answers" {
   tab = started()
   _ = play_each(tab, [true])
   tab.click("Start over")
+  expect tab.has_text(css("dialog"), "Leave this rehearsal?")
+  expect tab.has_text(css("dialog"), "Its score won't count.")
   tab.click("Stay")
   expect tab.count(css(".found")) == 1
   tab.click("Start over")

@@ -1,5 +1,7 @@
 import test_tabs { BoundingBox, BrowserTab, css, open_blank_tab, open_tab, wait }
-import ./listener { answer, chosen_overlap, headline, listen, phone, play_each, started }
+import ./listener {
+  answer, chosen_overlap, entry, headline, listen, phone, play_each, practicing, started,
+}
 import ./speaker { FakeSpeaker, Speaker, heard, last_heard, names }
 
 with test_tabs, Speaker = FakeSpeaker {}
@@ -24,6 +26,16 @@ test "the ranking comes after the answer, and marks the missing bell and a wrong
   expect tab.texts(css(".omissions li", showing: "missing"))[0].starts_with(chords.missing())
   expect tab.texts(css(".omissions li", showing: "your guess"))[0].starts_with(chords.second[1])
   expect tab.count(css(".omissions small", text: "outer")) == 2
+}
+
+test "an outer bell that was guessed is marked as the guess" {
+  tab = practicing([entry("F4 G4 E♭5 C6")])
+  missing = listen().missing()
+  answer(tab, "F4")
+  fourth = if missing == "G4" { "E♭5" } else { "G4" }
+  for (name, mark) in [("F4", "your guess"), ("C6", "outer"), (missing, "missing"), (fourth, "")] {
+    expect tab.texts(css(".omissions [aria-label^='{name},'] small")).join("") == mark
+  }
 }
 
 test "a found bell scores its overlap, which is in the band that the ladder showed" {

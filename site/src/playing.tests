@@ -1,5 +1,5 @@
 import test_tabs { css, wait }
-import ./listener { answer, headline, listen, started }
+import ./listener { answer, caption, entry, headline, listen, play, practicing, started }
 import ./speaker { FakeSpeaker, Speaker, heard, last_heard }
 
 with test_tabs, Speaker = FakeSpeaker {}
@@ -112,4 +112,33 @@ test "ringing a bell ends a replay, so the second chord doesn't come in over it"
   tab.click("Ring {chords.first[1]}")
   wait(5s)
   expect last_heard() == [chords.first[1]]
+}
+
+test "Wilfred has an excuse for each round, whether the answer is right or wrong" {
+  is_right = each(true, false)
+  tab = started()
+  var excuses = List<Text>()
+  for number in 1..=8 {
+    if number > 1 { tab.click("Next chord") }
+    _ = play(tab, is_right)
+    excuses.push(caption(tab))
+  }
+
+  expect excuses[0] == "Wilfred was only resting his eyes."
+  expect excuses[1] == "Wilfred thought that there was a repeat."
+  expect excuses[7] == "Wilfred promises to be there on the night."
+}
+
+test "the main button rests for a moment after the answer" {
+  tab = practicing([entry("F4 G4 E♭5 C6")])
+  _ = listen()
+  tab.click("Ring F4")
+  tab.click("F4 was missing")
+  wait(400ms)
+  expect tab.is_disabled("See how you did")
+  tab.fire_event("See how you did", "click")
+  wait(350ms)
+  expect not tab.is_visible("That's the end of the practice.")
+  tab.click("See how you did")
+  expect tab.is_visible("That's the end of the practice.")
 }

@@ -30,3 +30,17 @@ test "a whole rehearsal is added up, listed and remembered" {
   tab.reload()
   expect tab.is_visible("Best score: {score}")
 }
+
+test "what's said of Wilfred goes by how many bells were found" {
+  set_time_limit(120s)
+  (finds, words) = each(
+    (2, "Wilfred got away with it."),
+    (3, "Wilfred suspects that you're on to him."),
+    (6, "Wilfred has started to sit up straight."),
+    (7, "Wilfred has started to sit up straight."),
+  )
+  tab = started()
+  _ = play_each(tab, List.filled_by(8, i => i < finds))
+  tab.click("See how you did")
+  expect tab.texts(css(".finale h2")) == [words]
+}

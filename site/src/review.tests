@@ -1,5 +1,5 @@
 import test_tabs { css, role, wait }
-import ./listener { play_each, started }
+import ./listener { answer, entry, listen, play_each, practicing, started }
 import ./speaker { FakeSpeaker, Speaker, heard, last_heard }
 
 with test_tabs, Speaker = FakeSpeaker {}
@@ -34,4 +34,20 @@ test "a review rings any of its bells, and the round's keys rest once it's over"
   other = tab.texts(css(".omissions b")).filter(name => name != played[2].missing)[0]
   tab.click(css(".omissions b", text: other))
   expect last_heard() == [other] and tab.is_visible("The gap that {other} leaves")
+}
+
+test "a review opens on the missing bell's gap each time, whatever was chosen before" {
+  tab = practicing([entry("F4 G4 E♭5 C6")])
+  missing = listen().missing()
+  answer(tab, "F4")
+  tab.click("Ring C6")
+  tab.click("See how you did")
+  tab.click("Review chord 1")
+  expect tab.is_visible("The gap that {missing} leaves")
+  tab.click(css(".omissions b", text: "C6"))
+  expect tab.is_visible("The gap that C6 leaves")
+
+  if each(false, true) { tab.press("escape") } else { tab.click("Close") }
+  tab.click("Review chord 1")
+  expect tab.is_visible("The gap that {missing} leaves")
 }
