@@ -1,6 +1,7 @@
 // The rehearsal or practice that's under way, and all that a listener can do in it.
 import router
 import widgets/dialog
+import ./answer { Answer }
 import ./bell { Bell }
 import ./best
 import ./chord { Chord }
@@ -10,7 +11,7 @@ import ./misses { Fate }
 import ./notebook
 import ./playback
 import ./practice { Practice }
-import ./rehearsal { Answer, Rehearsal }
+import ./rehearsal { Rehearsal }
 import ./round { Round }
 import ./session { Session }
 import ./strike { Hearing, hearing }

@@ -1,8 +1,8 @@
 // After a wrong answer, the button that plays what was guessed beside what was played.
 import icons { Icon }
+import ./answer { Answer }
 import ./game
 import ./playback
-import ./rehearsal { Answer }
 
 pub view Mistake(answer: Answer) {
   if answer.is_right() { return }

@@ -2,8 +2,8 @@
 // answer is saved in both or in neither.
 import storage
 import widgets/dialog
+import ./answer { Answer }
 import ./misses { Fate }
-import ./rehearsal { Answer }
 import ./saved { Saved, salvage }
 
 live slot = storage.slot("notebook", Saved(), from_text: salvage)

@@ -1,8 +1,8 @@
 // The list of a chord's bells, from the best hidden to the most exposed.
+import ./answer { Answer }
 import ./bell { Bell }
 import ./chord { Chord }
 import ./overlap { ranking }
-import ./rehearsal { Answer }
 import ./touch
 
 pub view Omissions(chord: Chord, chosen: Bell, answer: read Answer? = none, on.choose: Bell) {

@@ -1,9 +1,9 @@
 // What is ringing now. Single bells ring on together, but a chord sounds alone, so that nothing can
 // double one of its pitches or fill its gap.
+import ./answer { Answer }
 import ./bell { Bell }
 import ./chord { Chord }
 import ./peal { Peal }
-import ./rehearsal { Answer }
 import ./speaker { Speaker }
 import ./strike { Hearing, Strike, steady }
 import ./synth { ring_time }

@@ -1,5 +1,6 @@
 // The screen for one round.
 import icons { Icon }
+import ./answer { Answer }
 import ./game
 import ./gap { FullSound, Gap }
 import ./ladder { Ladder }
@@ -7,7 +8,6 @@ import ./misses { Fate }
 import ./mistake { Mistake }
 import ./omissions { Omissions }
 import ./playback
-import ./rehearsal { Answer }
 import ./session { Session }
 import ./stage { Stage }
 import ./wilfred

@@ -1,9 +1,10 @@
 // A round for each of the first few missed chords. It has no points, and no level of its own.
+import ./answer { Answer }
 import ./bell { Bell }
 import ./chord { Chord }
 import ./composer { redraw }
 import ./misses { Misses }
-import ./rehearsal { Answer, round_count }
+import ./rehearsal { round_count }
 import ./round { Round, is_playable }
 
 // `round` is the one that's being played, and `number` counts it from 1.

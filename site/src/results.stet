@@ -1,11 +1,12 @@
 // The last screen, which has the figures, and every round to look at again.
 import fields
 import extra/data_table
+import ./answer { Answer }
 import ./best
 import ./game
 import ./notebook
 import ./offer { PracticeOffer }
-import ./rehearsal { Answer, Rehearsal, round_count }
+import ./rehearsal { Rehearsal, round_count }
 import ./review { Review }
 import ./session { Session }
 

@@ -1,11 +1,11 @@
 // A finished round, to look at and listen to again.
 import widgets/dialog
+import ./answer { Answer }
 import ./bell { Bell }
 import ./gap { Gap }
 import ./mistake { Mistake }
 import ./omissions { Omissions }
 import ./playback
-import ./rehearsal { Answer }
 
 pub view Review(answer: Answer, number: Int, on.close) {
   var chosen = answer.round.missing

@@ -1,11 +1,11 @@
 // The list and the record, as the browser keeps them. Someone may have edited the text, so each
 // chord and each level is read by itself, and a damaged one costs no other.
 import json { Json, RawJson }
+import ./answer { Answer }
 import ./bell { Bell, Pitch }
 import ./chord { Chord }
 import ./misses { Fate, Miss, Misses }
 import ./record { Record }
-import ./rehearsal { Answer }
 
 // It doesn't say which bell was missing.
 data SavedMiss { pitches: List<Pitch>, has_find: Bool = false }

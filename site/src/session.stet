@@ -1,7 +1,8 @@
 // A rehearsal or a practice. The page plays their rounds in the same way.
+import ./answer { Answer }
 import ./bell { Bell }
 import ./practice { Practice }
-import ./rehearsal { Answer, Rehearsal, round_count }
+import ./rehearsal { Rehearsal, round_count }
 import ./round { Round }
 
 pub type Session = rehearsal(Rehearsal) | practice(Practice)

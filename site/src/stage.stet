@@ -1,9 +1,9 @@
 // The choir, which stands behind a draped table. Each bell is a button that rings it.
+import ./answer { Answer }
 import ./bell { Bell }
 import ./chord { Chord }
 import ./handbell { Handbell, Metals }
 import ./playback
-import ./rehearsal { Answer }
 import ./touch
 import ./wilfred { Wilfred }
 
