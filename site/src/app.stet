@@ -9,7 +9,6 @@ import ./notebook
 import ./playback
 import ./playing { Playing }
 import ./progress { Progress }
-import ./rehearsal { Rehearsal }
 import ./results { Results }
 import ./round { Round }
 import ./session { Session }
@@ -44,12 +43,8 @@ claim never uses Speaker.play except [playback.play, playback.ring_bell]
 // While a round waits for its answer, no chords can start but its own, and the second is marked as
 // such, which is what keeps the stage dark.
 claim before playback.play(cues, _) {
-  match game.session {
-    some(:rehearsal(current)) =>
-      current.answers.size == current.number or are_fair(cues, current.round)
-    some(:practice(current)) =>
-      current.answers.size == current.number or are_fair(cues, current.round)
-    none => true
+  if game.session is some(current) {
+    current.answers.size == current.number or are_fair(cues, current.round)
   }
 }
 
@@ -70,23 +65,25 @@ claim before strike.hearing(_, roll) {
 
 // Only the score of a finished rehearsal can become the best score.
 claim before best.record(points) {
-  any Rehearsal.score(played) returned total { total == points and played.is_over() }
+  any Session.score(played) returned total {
+    total == points and played.kind == :rehearsal and played.is_over()
+  }
 }
 
 // An answer is saved by the press that gave it, and as the kind that it is. So a practice never
 // reaches the record or the best score.
 claim before notebook.add_rehearsed(answer) {
-  any Session.guess(played, _) returned given { given == answer and played is :rehearsal(_) }
+  any Session.guess(played, _) returned given { given == answer and played.kind == :rehearsal }
 }
 
 claim before notebook.add_practiced(answer) {
-  any Session.guess(played, _) returned given { given == answer and played is :practice(_) }
+  any Session.guess(played, _) returned given { given == answer and played.kind is :practice(_) }
 }
 
 claim before best.record(_) { notebook.add_rehearsed called }
 
 claim before best.save_refused() {
-  any Session.guess(played, _) returned given { given is not none and played is :rehearsal(_) }
+  any Session.guess(played, _) returned given { given is not none and played.kind == :rehearsal }
 }
 
 claim never uses Storage.set except [
@@ -103,7 +100,7 @@ claim before notebook.forget() { dialog.confirm returned true }
 
 // Answers are thrown away only once their results have been shown, or if the listener agrees.
 claim before game.leave() {
-  dialog.confirm returned true or game.shows_results or game.session?.answers().is_empty() != false
+  dialog.confirm returned true or game.shows_results or game.session?.answers.is_empty() != false
 }
 
 view Page() {

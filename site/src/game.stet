@@ -10,8 +10,6 @@ import ./loudness { dynamics_count }
 import ./misses { Fate }
 import ./notebook
 import ./playback
-import ./practice { Practice }
-import ./rehearsal { Rehearsal }
 import ./round { Round }
 import ./session { Session }
 import ./strike { Hearing, hearing }
@@ -32,16 +30,16 @@ pub live is_new_best = @winning_score == best.score
 pub var fates: List<Fate> = []
 
 pub fn start(level: Level) {
-  @session = :rehearsal(Rehearsal(level, new_seed()))
+  @session = Session.rehearsal(level, new_seed())
   present_round()
 }
 
 // This is offered with the results too, so it may have a finished session to leave.
 pub fn start_practice() {
   if @has_answers_to_lose { return }
-  practice = Practice.of(notebook.misses, new_seed()) else return
+  practice = Session.practice(notebook.misses, new_seed()) else return
   leave()
-  @session = :practice(practice)
+  @session = practice
   present_round()
 }
 
@@ -56,7 +54,7 @@ pub fn ring(bell: Bell) {
 pub type Replay = both | first | second
 
 pub fn replay(which: Replay) {
-  round = @session?.round() else return
+  round = @session?.round else return
   if playback.is_presenting { return }
   match which {
     :both => playback.play_both(new_hearing(round))
@@ -75,7 +73,7 @@ pub fn hear_mistake(given: Answer) {
 }
 
 fn is_awaiting_answer() -> Bool {
-  claim result == (@session is some(current) and current.answers().size < current.number())
+  claim result == (@session is some(current) and current.answers.size < current.number)
 
   @session is some(current) and current.answer() is none
 }
@@ -96,7 +94,7 @@ pub fn go_on() {
 }
 
 live has_answers_to_lose =
-  @session is some(current) and not current.answers().is_empty() and not @shows_results
+  @session is some(current) and not current.answers.is_empty() and not @shows_results
 
 pub action ask_to_leave() {
   skip if running
@@ -104,7 +102,7 @@ pub action ask_to_leave() {
   if not @has_answers_to_lose or await confirm_leaving() { leave() }
 }
 
-live leaving_question = if @session is some(:practice(_)) {
+live leaving_question = if @session?.kind is some(:practice(_)) {
   "Leave this practice?"
 } else {
   "Leave this rehearsal?"
@@ -118,7 +116,8 @@ task ask_before_reloading {
 
 fn confirm_leaving() -> Bool {
   detail = match @session {
-    some(:practice(_)) => "You won't see its results. Your answers so far still count."
+    some(current) if current.is_practice() =>
+      "You won't see its results. Your answers so far still count."
     some(current) if current.is_over() => "You won't see its results."
     else => "Its score won't count."
   }
@@ -150,13 +149,13 @@ fn answer() {
 
   // Saving comes last. If the sound panics, the answer is undone and can be given again, but a save
   // wouldn't be undone with it.
-  match current {
-    :rehearsal(rehearsal) => {
+  match current.kind {
+    :rehearsal => {
       // This goes first, so that the answer can't take the room that it needs.
       best.save_refused()
       notebook.add_rehearsed(given)
-      if rehearsal.is_over() {
-        score = rehearsal.score()
+      if current.is_over() {
+        score = current.score()
         @winning_score = if best.record(score) { score } else { none }
       }
     }
@@ -178,7 +177,7 @@ fn next_round() {
 }
 
 fn present_round() {
-  round = @session?.round() else return
+  round = @session?.round else return
   @chosen = none
   playback.present(new_hearing(round))
 }

@@ -31,7 +31,7 @@ pub fn press(event: KeyEvent) {
   }
 
   if game.shows_results { return }
-  chord = game.session?.round().chord else return
+  chord = game.session?.round.chord else return
   shortcut = @listener.press(event, commands(chord)) else return
   match shortcut {
     :ring(bell) => game.ring(bell)

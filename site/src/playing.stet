@@ -16,7 +16,7 @@ pub view Playing(session: Session) {
   live answer = session.answer()
 
   <Stage
-    chord={session.round().chord}
+    chord={session.round.chord}
     chosen={game.chosen}
     answer={@answer}
     is_dark={@answer is none and playback.part == :second_chord}
@@ -53,8 +53,8 @@ pub view Playing(session: Session) {
         on.choose={game.ring(value)}
       />
     } else {
-      <FullSound chord={session.round().chord} bell={game.chosen}/>
-      <Ladder current={session.round().level} is_practice={session is :practice(_)}/>
+      <FullSound chord={session.round.chord} bell={game.chosen}/>
+      <Ladder current={session.round.level} is_practice={session.is_practice()}/>
     }
   </div>
 }
@@ -88,7 +88,7 @@ view Verdict(answer: Answer, session: Session) {
 
   if not answer.is_right() {
     <h2 class="wrong">"It was {@missing}, not {answer.guess.name()}."</h2>
-  } else if session is :practice(_) {
+  } else if session.is_practice() {
     <h2 class="right">"Yes, it was {@missing}."</h2>
   } else {
     <h2 class="right">"Yes, it was {@missing}. {answer.points().with_noun("point", "points")}!"</h2>
@@ -96,7 +96,7 @@ view Verdict(answer: Answer, session: Session) {
   if game.fates.last() is some(fate) {
     <p>{describe(fate)}</p>
   } else {
-    <p>{wilfred.excuse(session.number())}</p>
+    <p>{wilfred.excuse(session.number)}</p>
   }
 }
 

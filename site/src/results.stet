@@ -6,7 +6,6 @@ import ./best
 import ./game
 import ./notebook
 import ./offer { PracticeOffer }
-import ./rehearsal { Rehearsal, round_count }
 import ./review { Review }
 import ./session { Session }
 
@@ -32,17 +31,17 @@ table remark(found_count: Int) -> Str {
 }
 
 pub view Results(session: Session) {
-  live is_practice = session is :practice(_)
+  live is_practice = session.is_practice()
 
   <section class="finale">
-    match session {
-      :rehearsal(rehearsal) => {
-        <h2 tabindex="-1" autofocus>{remark(rehearsal.found_count())}</h2>
-        <Figures rehearsal={rehearsal}/>
+    match session.kind {
+      :rehearsal => {
+        <h2 tabindex="-1" autofocus>{remark(session.found_count())}</h2>
+        <RehearsalFigures rehearsal={session}/>
       }
-      :practice(practice) => {
+      :practice(_) => {
         <h2 tabindex="-1" autofocus>"That's the end of the practice."</h2>
-        <PracticeFigures answers={practice.answers}/>
+        <PracticeFigures practice={session}/>
       }
     }
     <div class="controls">
@@ -52,24 +51,26 @@ pub view Results(session: Session) {
       <PracticeOffer/>
     </div>
   </section>
-  <Rounds answers={session.answers()} is_practice={@is_practice}/>
+  <Rounds answers={session.answers} is_practice={@is_practice}/>
 }
 
-view PracticeFigures(answers: List<Answer>) {
+view PracticeFigures(practice: Session) {
   <dl class="three">
     <div>
       <dt>"Bells found"</dt>
-      <dd>"{answers.count(answer => answer.is_right())} of {answers.size}"</dd>
+      <dd>"{practice.found_count()} of {practice.answers.size}"</dd>
     </div>
     <div><dt>"Cleared"</dt><dd>{game.fates.count(fate => fate == :cleared)}</dd></div>
     <div><dt>"Still listed"</dt><dd>{notebook.misses.entries.size}</dd></div>
   </dl>
 }
 
-view Figures(rehearsal: Rehearsal) {
+view RehearsalFigures(rehearsal: Session) {
   <dl>
     <div><dt>"Score"</dt><dd>{rehearsal.score()}</dd></div>
-    <div><dt>"Bells found"</dt><dd>"{rehearsal.found_count()} of {round_count}"</dd></div>
+    <div>
+      <dt>"Bells found"</dt><dd>"{rehearsal.found_count()} of {rehearsal.answers.size}"</dd>
+    </div>
     <div>
       <dt>"Best-hidden find"</dt>
       <dd>
