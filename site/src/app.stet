@@ -64,7 +64,7 @@ claim before strike.hearing(_, roll) {
 }
 
 // Only the score of a finished rehearsal can become the best score.
-claim before best.record(points) {
+claim before best.submit(points) {
   any Session.score(played) returned total {
     total == points and played.kind == :rehearsal and played.is_over()
   }
@@ -80,16 +80,16 @@ claim before notebook.add_practiced(answer) {
   any Session.guess(played, _) returned given { given == answer and played.kind is :practice(_) }
 }
 
-claim before best.record(_) { notebook.add_rehearsed called }
+claim before best.submit(_) { notebook.add_rehearsed called }
 
-claim before best.save_refused() {
+claim before best.retry_save() {
   any Session.guess(played, _) returned given { given is not none and played.kind == :rehearsal }
 }
 
 claim never uses Storage.set except [
-  best.record,
-  best.save_refused,
-  best.drop_refused_if_matched,
+  best.submit,
+  best.retry_save,
+  best.retry_save_if_matched,
   notebook.add_rehearsed,
   notebook.add_practiced,
   notebook.forget,

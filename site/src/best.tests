@@ -222,10 +222,10 @@ test "a best score is new just if it beat the best when it finished, and hasn't 
   if arrival == :on_results { save_rival(tab, rival) }
 
   // A tie goes to whichever finished first.
-  is_new = rival < points or (rival == points and arrival != :before_last_answer)
-  label = if is_new { "New best score!" } else { "Best score" }
+  has_won = rival < points or (rival == points and arrival != :before_last_answer)
+  label = if has_won { "New best score!" } else { "Best score" }
   expect final_scores(tab) == ("{points}", label, "{max(points, rival)}")
-  expect tab.count(css(".finale .record")) == (if is_new { 1 } else { 0 })
+  expect tab.count(css(".finale .new-best")) == (if has_won { 1 } else { 0 })
 
   // The words don't carry over to the next rehearsal.
   rehearse_again(tab)

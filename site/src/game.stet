@@ -22,10 +22,6 @@ pub var chosen: Bell? = none
 
 pub var shows_results = false
 
-// The last rehearsal's score, if that beat the best. Another tab may beat it in turn.
-var winning_score: Int? = none
-pub live is_new_best = @winning_score == best.score
-
 // What became of each chord that's been answered in this practice.
 pub var fates: List<Fate> = []
 
@@ -149,15 +145,16 @@ fn answer() {
 
   // Saving comes last. If the sound panics, the answer is undone and can be given again, but a save
   // wouldn't be undone with it.
+  save(given, current)
+}
+
+fn save(given: Answer, current: Session) {
   match current.kind {
     :rehearsal => {
       // This goes first, so that the answer can't take the room that it needs.
-      best.save_refused()
+      best.retry_save()
       notebook.add_rehearsed(given)
-      if current.is_over() {
-        score = current.score()
-        @winning_score = if best.record(score) { score } else { none }
-      }
+      if current.is_over() { best.submit(current.score()) }
     }
     :practice(_) => @fates.push(notebook.add_practiced(given))
   }

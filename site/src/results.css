@@ -16,7 +16,7 @@ dl { display: grid; grid-template-columns: repeat(4, minmax(0, 11rem)); justify-
 dl.three { grid-template-columns: repeat(3, minmax(0, 11rem)) }
 dt { color: #cfd2e8; font-weight: 400 }
 dd { margin: 0; font-family: var(--font-heading); font-size: 2.6rem; line-height: 1.2 }
-.record dt, .record dd { color: var(--gold) }
+.new-best dt, .new-best dd { color: var(--gold) }
 
 .rounds { width: 100%; max-width: 52rem; margin-inline: auto }
 

@@ -77,9 +77,9 @@ view RehearsalFigures(rehearsal: Session) {
         if rehearsal.hardest_find() is some(overlap) { "{overlap}%" } else { "None" }
       </dd>
     </div>
-    <div class.record={game.is_new_best}>
+    <div class.new-best={best.is_new}>
       <dt>
-        if game.is_new_best { "New best score!" } else { "Best score" }
+        if best.is_new { "New best score!" } else { "Best score" }
       </dt>
       <dd>{best.score}</dd>
     </div>
