@@ -4,6 +4,7 @@ import widgets/dialog
 import ./answer { Answer }
 import ./bell { Bell }
 import ./best
+import ./choice
 import ./chord { Chord }
 import ./level { Level }
 import ./loudness { dynamics_count }
@@ -16,9 +17,6 @@ import ./strike { Hearing, hearing }
 
 // It's none until the listener starts.
 pub var session: Session? = none
-
-// The bell that was rung last. Before the answer, that's the guess that the listener has in mind.
-pub var chosen: Bell? = none
 
 pub var shows_results = false
 
@@ -37,14 +35,6 @@ pub fn start_practice() {
   leave()
   @session = practice
   present_round()
-}
-
-pub fn ring(bell: Bell) {
-  claim never uses Storage.set
-
-  if playback.is_presenting { return }
-  @chosen = bell
-  playback.ring_bell(bell)
 }
 
 pub type Replay = both | first | second
@@ -75,7 +65,7 @@ fn is_awaiting_answer() -> Bool {
 }
 
 // The main button gives the answer, and then goes on to whatever is next.
-pub live can_go_on = @chosen is not none and not linger.running
+pub live can_go_on = choice.bell is not none and not linger.running
 
 pub fn go_on() {
   current = @session else return
@@ -123,6 +113,7 @@ fn confirm_leaving() -> Bool {
 
 fn leave() {
   playback.stop()
+  choice.clear()
   @session = none
   @shows_results = false
   @fates = []
@@ -130,17 +121,18 @@ fn leave() {
 
 fn show_results() {
   playback.stop()
+  choice.clear()
   @shows_results = true
 }
 
 fn answer() {
-  guess = @chosen else return
+  guess = choice.bell else return
   var current = @session else return
   given = current.guess(guess) else return
   @session = current
 
   // The missing bell comes in at last.
-  ring(given.round.missing)
+  choice.ring(given.round.missing)
   linger()
 
   // Saving comes last. If the sound panics, the answer is undone and can be given again, but a save
@@ -175,7 +167,7 @@ fn next_round() {
 
 fn present_round() {
   round = @session?.round else return
-  @chosen = none
+  choice.clear()
   playback.present(new_hearing(round))
 }
 

@@ -1,6 +1,7 @@
 // The keyboard's shortcuts in a round.
 import widgets/shortcuts { Command }
 import ./bell { Bell }
+import ./choice
 import ./chord { Chord }
 import ./game { Replay }
 
@@ -34,7 +35,7 @@ pub fn press(event: KeyEvent) {
   chord = game.session?.round.chord else return
   shortcut = @listener.press(event, commands(chord)) else return
   match shortcut {
-    :ring(bell) => game.ring(bell)
+    :ring(bell) => choice.ring(bell)
     :replay(which) => game.replay(which)
   }
 

@@ -1,6 +1,7 @@
 // The screen for one round.
 import icons { Icon }
 import ./answer { Answer }
+import ./choice
 import ./game
 import ./gap { FullSound, Gap }
 import ./ladder { Ladder }
@@ -17,11 +18,11 @@ pub view Playing(session: Session) {
 
   <Stage
     chord={session.round.chord}
-    chosen={game.chosen}
+    chosen={choice.bell}
     answer={@answer}
     is_dark={@answer is none and playback.part == :second_chord}
     is_waiting={playback.is_presenting}
-    on.ring={game.ring(value)}
+    on.ring={choice.ring(value)}
   >
     if @answer is some(given) {
       <Verdict answer={given} session={session}/>
@@ -44,16 +45,16 @@ pub view Playing(session: Session) {
   if @answer is some(given) { <Mistake answer={given}/> }
   <div class="panels">
     if @answer is some(given) {
-      bell = game.chosen else given.round.missing
+      bell = choice.bell else given.round.missing
       <Gap chord={given.round.chord} bell={bell}/>
       <Omissions
         chord={given.round.chord}
         chosen={bell}
         answer={given}
-        on.choose={game.ring(value)}
+        on.choose={choice.ring(value)}
       />
     } else {
-      <FullSound chord={session.round.chord} bell={game.chosen}/>
+      <FullSound chord={session.round.chord} bell={choice.bell}/>
       <Ladder current={session.round.level} is_practice={session.is_practice()}/>
     }
   </div>
@@ -62,7 +63,7 @@ pub view Playing(session: Session) {
 fn main_label(session: Session) -> Text {
   if session.is_over() { return "See how you did" }
   if session.answer() is not none { return "Next chord" }
-  if game.chosen is some(bell) { return "{bell.name()} was missing" }
+  if choice.bell is some(bell) { return "{bell.name()} was missing" }
   if playback.is_presenting { "Listen…" } else { "Ring a bell to choose it" }
 }
 

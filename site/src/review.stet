@@ -1,22 +1,18 @@
 // A finished round, to look at and listen to again.
 import widgets/dialog
 import ./answer { Answer }
-import ./bell { Bell }
+import ./choice
 import ./gap { Gap }
 import ./mistake { Mistake }
 import ./omissions { Omissions }
 import ./playback
 
 pub view Review(answer: Answer, number: Int, on.close) {
-  var chosen = answer.round.missing
-
-  fn ring(bell: Bell) {
-    @chosen = bell
-    playback.ring_bell(bell)
-  }
+  live chosen = choice.bell else answer.round.missing
 
   fn close() {
     playback.stop()
+    choice.clear()
     on.close()
   }
 
@@ -32,7 +28,7 @@ pub view Review(answer: Answer, number: Int, on.close) {
         chord={answer.round.chord}
         chosen={@chosen}
         answer={answer}
-        on.choose={ring(value)}
+        on.choose={choice.ring(value)}
       />
     </div>
   </dialog.Dialog>

@@ -1,12 +1,12 @@
 // The first screen, which has a chord to play with.
 import ./bell { Bell }
+import ./choice
 import ./chord { Chord }
 import ./game
 import ./gap { Gap }
 import ./level { Level }
 import ./offer { PracticeOffer }
 import ./omissions { Omissions }
-import ./playback
 import ./stage { Stage }
 import ./tallies { Tallies }
 
@@ -14,18 +14,16 @@ import ./tallies { Tallies }
 const sample_chord = Chord.of([60, 76, 79, 83, 86].map(pitch => Bell { pitch }))
   else panic("the sample doubles a note")
 
+// G5 is the chosen bell until one is rung.
+const sample_bell = Bell { pitch: 79 }
+
 // This outlasts the screen, so that the next rehearsal starts where the last one did.
 var first_level = Level.open
 
 pub view Welcome() {
-  var chosen = Bell { pitch: 79 }
+  live chosen = choice.bell else sample_bell
 
-  fn ring(bell: Bell) {
-    @chosen = bell
-    playback.ring_bell(bell)
-  }
-
-  <Stage chord={sample_chord} chosen={@chosen} on.ring={ring(value)}>
+  <Stage chord={sample_chord} chosen={@chosen} on.ring={choice.ring(value)}>
     <h2>"Wilfred keeps missing his entrance."</h2>
     <p>
       "You'll hear a chord, and then the same chord without his bell. Ring the bells one by one "
@@ -47,7 +45,7 @@ pub view Welcome() {
   </div>
   <div class="panels">
     <Gap chord={sample_chord} bell={@chosen}/>
-    <Omissions chord={sample_chord} chosen={@chosen} on.choose={ring(value)}/>
+    <Omissions chord={sample_chord} chosen={@chosen} on.choose={choice.ring(value)}/>
   </div>
   <Tallies/>
 }
