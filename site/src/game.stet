@@ -1,4 +1,4 @@
-// The rehearsal or practice that's under way, and all that a listener can do in it.
+// The rehearsal or practice that's under way, and the steps that a listener can take in it.
 import router
 import widgets/dialog
 import ./answer { Answer }

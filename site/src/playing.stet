@@ -22,7 +22,6 @@ pub view Playing(session: Session) {
     answer={@answer}
     is_dark={@answer is none and playback.part == :second_chord}
     is_waiting={playback.is_presenting}
-    on.ring={choice.ring(value)}
   >
     if @answer is some(given) {
       <Verdict answer={given} session={session}/>
@@ -47,12 +46,7 @@ pub view Playing(session: Session) {
     if @answer is some(given) {
       bell = choice.bell else given.round.missing
       <Gap chord={given.round.chord} bell={bell}/>
-      <Omissions
-        chord={given.round.chord}
-        chosen={bell}
-        answer={given}
-        on.choose={choice.ring(value)}
-      />
+      <Omissions chord={given.round.chord} chosen={bell} answer={given}/>
     } else {
       <FullSound chord={session.round.chord} bell={choice.bell}/>
       <Ladder current={session.round.level} is_practice={session.is_practice()}/>

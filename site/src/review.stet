@@ -24,12 +24,7 @@ pub view Review(answer: Answer, number: Int, on.close) {
     <Mistake answer={answer}/>
     <div class="panels">
       <Gap chord={answer.round.chord} bell={@chosen}/>
-      <Omissions
-        chord={answer.round.chord}
-        chosen={@chosen}
-        answer={answer}
-        on.choose={choice.ring(value)}
-      />
+      <Omissions chord={answer.round.chord} chosen={@chosen} answer={answer}/>
     </div>
   </dialog.Dialog>
 }

@@ -57,12 +57,18 @@
   touch-action: manipulation;
 }
 
-/* The clip hides the part of the arm that's behind the table. */
-.above-table { position: relative; display: block; padding-inline: 4%; clip-path: inset(-100% -100% 0) }
+.above-table {
+  position: relative;
+  display: block;
+  padding-inline: 4%;
 
-/* The picture is replaced at each strike, and a browser drops a click that began on an element
-   that has gone. So a press goes through it, to the button. */
-.above-table { pointer-events: none }
+  /* This hides the part of the arm that's behind the table. */
+  clip-path: inset(-100% -100% 0);
+
+  /* The picture is replaced at each strike, and a browser drops a click that began on an element
+     that has gone. So a press goes through it, to the button. */
+  pointer-events: none;
+}
 
 .name {
   place-self: center;

@@ -1,10 +1,10 @@
 // The choir, which stands behind a draped table. Each bell is a button that rings it.
 import ./answer { Answer }
 import ./bell { Bell }
+import ./bell_button { BellButton }
 import ./chord { Chord }
 import ./handbell { Handbell, Metals }
 import ./playback
-import ./touch
 import ./wilfred { Wilfred }
 
 // `children` are the words above the bells. In the dark no bell moves, so that nobody can see which
@@ -16,7 +16,6 @@ pub view Stage(
   is_dark: Bool = false,
   is_waiting: Bool = false,
   children: view(),
-  on.ring: Bell,
 ) {
   // A screen reader mustn't talk over the chords.
   live is_hushed = playback.part is some(:first_chord | :second_chord)
@@ -34,8 +33,6 @@ pub view Stage(
           is_wilfred={answer?.round.missing == bell}
           aria-pressed={chosen == bell}
           aria-disabled={is_waiting}
-          on.click={on.ring(bell)}
-          on.touchend={for _ in 0..touch.end_taps(event.handle) { on.ring(bell) }}
         />
       }
     </div>
@@ -43,11 +40,12 @@ pub view Stage(
 }
 
 view Ringer(bell: Bell, is_ringing: Bool, is_wilfred: Bool, ...button) {
-  <button class="ringer plain" aria-label="Ring {bell.name()}" ...>
+  // A press that wasn't aimed at this bell could change the answer, so it isn't safe unseen.
+  <BellButton bell={bell} class="ringer plain" aria-label="Ring {bell.name()}" ...>
     <span class="above-table">
       if is_wilfred { <Wilfred/> }
       <Handbell key={playback.strike_count(bell)} bell={bell} is_ringing={is_ringing}/>
     </span>
     <span class="name">{bell.name()}</span>
-  </button>
+  </BellButton>
 }

@@ -127,3 +127,17 @@ test "two fingers ring two bells of a review's ranking" {
   for finger in [1, 2] { tab.finger_up(finger: finger) }
   expect last_mix() == "C6 F4" and tab.is_visible("The gap that F4 leaves")
 }
+
+test "fingers that are still down when a review closes ring nothing" {
+  tab = practicing([entry("F4 G4 E♭5 C6")])
+  _ = play(tab, false)
+  tab.click("See how you did")
+  tab.click("Review chord 1")
+  wait(1s)
+  before = struck()
+  tab.finger_down(css(".omissions b", text: "C6"), 5.0, 5.0)
+  tab.finger_down(css(".omissions b", text: "F4"), 5.0, 5.0, finger: 2)
+  tab.press("escape")
+  for finger in [1, 2] { tab.finger_up(finger: finger) }
+  expect tab.count(css("dialog")) == 0 and struck() == before
+}

@@ -23,7 +23,7 @@ var first_level = Level.open
 pub view Welcome() {
   live chosen = choice.bell else sample_bell
 
-  <Stage chord={sample_chord} chosen={@chosen} on.ring={choice.ring(value)}>
+  <Stage chord={sample_chord} chosen={@chosen}>
     <h2>"Wilfred keeps missing his entrance."</h2>
     <p>
       "You'll hear a chord, and then the same chord without his bell. Ring the bells one by one "
@@ -45,7 +45,7 @@ pub view Welcome() {
   </div>
   <div class="panels">
     <Gap chord={sample_chord} bell={@chosen}/>
-    <Omissions chord={sample_chord} chosen={@chosen} on.choose={choice.ring(value)}/>
+    <Omissions chord={sample_chord} chosen={@chosen}/>
   </div>
   <Tallies/>
 }
