@@ -53,7 +53,7 @@ spec fn are_fair(cues: [playback.Cue], round: Round) -> Bool {
     match cue.part {
       :first_chord => cue.strike.bells == round.chord.bells
       :second_chord => cue.strike.bells == round.second_chord()
-      :aside | :without_guess | :without_missing => false
+      :with_and_without | :without_guess | :without_missing => false
     }
   }
 }

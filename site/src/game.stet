@@ -50,12 +50,12 @@ pub fn replay(which: Replay) {
 }
 
 // Two chords at one loudness would be a clue, so they wait until the round has been answered.
-pub fn compare(chord: Chord, bell: Bell) {
-  if not is_awaiting_answer() { playback.compare(chord, bell) }
+pub fn play_with_and_without(chord: Chord, bell: Bell) {
+  if not is_awaiting_answer() { playback.play_with_and_without(chord, bell) }
 }
 
-pub fn hear_mistake(given: Answer) {
-  if not is_awaiting_answer() { playback.compare_gaps(given) }
+pub fn play_mistake(given: Answer) {
+  if not is_awaiting_answer() { playback.play_mistake(given) }
 }
 
 fn is_awaiting_answer() -> Bool {

@@ -1,7 +1,7 @@
 strong { color: var(--foreground) }
 
-.steady { display: grid }
-.steady > span { grid-area: 1 / 1 }
+.same-size { display: grid }
+.same-size > span { grid-area: 1 / 1 }
 .unseen { visibility: hidden }
 
 .legend { display: flex; gap: 14px; margin: 0; padding: 0; color: var(--muted-foreground); font-size: 0.8rem; list-style: none }

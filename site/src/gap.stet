@@ -28,20 +28,20 @@ pub view Gap(chord: Chord, bell: Bell) {
   <section class="panel">
     <header>
       <h2>
-        <Steady chord={chord} bell={bell}>
+        <SameSize chord={chord} bell={bell}>
           view words(named) { "The gap that {named.name()} leaves" }
-        </Steady>
+        </SameSize>
       </h2>
       <ul class="legend">
         <li class="gap">"gap"</li>
         <li class="covered">"covered"</li>
         <li class="others">"other bells"</li>
       </ul>
-      <button class="small" on.click={game.compare(chord, bell)}>
+      <button class="small" on.click={game.play_with_and_without(chord, bell)}>
         <Icon name={icons.volume_2}/>
-        <Steady chord={chord} bell={bell}>
+        <SameSize chord={chord} bell={bell}>
           view words(named) { "With and without {named.name()}" }
-        </Steady>
+        </SameSize>
       </button>
     </header>
     <Skyline
@@ -51,21 +51,21 @@ pub view Gap(chord: Chord, bell: Bell) {
       label="{bell.name()}'s tones behind those of the other bells"
     />
     <p class="story">
-      <Steady chord={chord} bell={bell}>
+      <SameSize chord={chord} bell={bell}>
         view words(named) {
           rest = chord.without(named)
           <strong>"The others cover {overlap_in(chord, named)}% of {named.name()}. "</strong>
           "{cover_sentence(named, rest)} {clue_sentence(named, rest)}"
         }
-      </Steady>
+      </SameSize>
     </p>
   </section>
 }
 
 // Shows one bell's words, with room for any other's. So the panel keeps its size when a bell is
 // chosen, and the ranking stays under the finger that chose it.
-view Steady(chord: Chord, bell: Bell, words: view(Bell)) {
-  <span class="steady">
+view SameSize(chord: Chord, bell: Bell, words: view(Bell)) {
+  <span class="same-size">
     <span>words(bell)</span>
     for other in chord.bells { <span class="unseen">words(other)</span> }
   </span>

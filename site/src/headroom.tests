@@ -9,7 +9,7 @@ import ./level { Level }
 import ./peal { most_ringing }
 import ./round { Round, fair_rounds }
 import ./speaker { FakeSpeaker, Speaker, heard }
-import ./strike { Strike, steady }
+import ./strike { Strike, at_fixed_loudness }
 import ./synth { render }
 
 // A sample clips at 1. The rest is room for a browser that changes the sample rate.
@@ -68,8 +68,8 @@ fn strikes_of(rounds: [Round]) -> Set<Strike> {
   for round in rounds {
     strikes.add(Strike { bells: round.chord.bells, softening: 0 })
     strikes.add(Strike { bells: round.second_chord(), softening: 0 })
-    strikes.add(steady(round.chord.bells))
-    for bell in round.chord.bells { strikes.add(steady(round.chord.without(bell))) }
+    strikes.add(at_fixed_loudness(round.chord.bells))
+    for bell in round.chord.bells { strikes.add(at_fixed_loudness(round.chord.without(bell))) }
   }
 
   strikes
@@ -133,7 +133,8 @@ test "mixing a chord gives the peak that rendering it does" {
 
 // However they're timed, their sum can't pass the sum of their peaks.
 test "no bell clips, alone or with the others that can ring on under it" {
-  expect F64(most_ringing) * peak_of(wave_of(steady([Bell { pitch: each(60..=96) }]))) < ceiling
+  expect F64(most_ringing) * peak_of(wave_of(at_fixed_loudness([Bell { pitch: each(60..=96) }])))
+    < ceiling
 }
 
 test "nothing clips on the first screen" with test_tabs, Speaker = FakeSpeaker {} {

@@ -7,7 +7,7 @@ import ./playback
 pub view Mistake(answer: Answer) {
   if answer.is_right() { return }
   <div class="mistake">
-    <button on.click={game.hear_mistake(answer)}>
+    <button on.click={game.play_mistake(answer)}>
       <Icon name={icons.volume_2}/>"Your guess, then the gap"
     </button>
     <ol>

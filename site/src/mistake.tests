@@ -10,7 +10,7 @@ const button = "Your guess, then the gap"
 fn sounding(tab: BrowserTab) -> List<Text> { tab.texts(css(".mistake [aria-current=true]")) }
 
 // Presses the button, and returns the names in each chord that it plays.
-fn hear_mistake(tab: BrowserTab, guess: Str, missing: Str) -> List<Text> {
+fn play_mistake(tab: BrowserTab, guess: Str, missing: Str) -> List<Text> {
   before = heard().size
   expect sounding(tab) == []
   tab.click(button)
@@ -30,15 +30,15 @@ test "it plays the chord without the guess and then without the missing bell, in
   set_time_limit(120s)
   tab = missing_g4()
   answer(tab, "C6")
-  expect hear_mistake(tab, "C6", "G4") == ["F4 G4 E♭5", "F4 E♭5 C6"]
+  expect play_mistake(tab, "C6", "G4") == ["F4 G4 E♭5", "F4 E♭5 C6"]
 
   // It's the answer that counts, and not the bell that was rung last.
   tab.click("Ring F4")
-  expect hear_mistake(tab, "C6", "G4") == ["F4 G4 E♭5", "F4 E♭5 C6"]
+  expect play_mistake(tab, "C6", "G4") == ["F4 G4 E♭5", "F4 E♭5 C6"]
 
   tab.click("See how you did")
   tab.click("Review chord 1")
-  expect hear_mistake(tab, "C6", "G4") == ["F4 G4 E♭5", "F4 E♭5 C6"]
+  expect play_mistake(tab, "C6", "G4") == ["F4 G4 E♭5", "F4 E♭5 C6"]
 
   tab.click(button)
   before = heard().size
@@ -66,7 +66,7 @@ test "it's offered only after a wrong answer, and only in a wrong answer's revie
   expect not tab.is_visible(button)
   tab.click("Close")
   tab.click("Review chord 1")
-  expect hear_mistake(tab, chords.second[0], chords.missing())[1] == chords.second.join(" ")
+  expect play_mistake(tab, chords.second[0], chords.missing())[1] == chords.second.join(" ")
 }
 
 test "it's cut off when the next round starts" {

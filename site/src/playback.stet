@@ -5,12 +5,14 @@ import ./bell { Bell }
 import ./chord { Chord }
 import ./peal { Peal }
 import ./speaker { Speaker }
-import ./strike { Hearing, Strike, steady }
+import ./strike { Hearing, Strike, at_fixed_loudness }
 import ./synth { ring_time }
 
 const pause_between_chords = 250ms
 
-pub type Part = first_chord | second_chord | without_guess | without_missing | aside
+// Which chord is sounding: one of a round's, a half of "Your guess, then the gap", or either half
+// of "With and without".
+pub type Part = first_chord | second_chord | without_guess | without_missing | with_and_without
 
 pub data Cue { part: Part, strike: Strike }
 
@@ -50,7 +52,7 @@ pub action ring_bell(bell: Bell) {
 
   play.stop()
   ringing_on = @peal.ring(bell)
-  @is_mute = not Speaker.play(steady([bell]), ringing_on)
+  @is_mute = not Speaker.play(at_fixed_loudness([bell]), ringing_on)
   @ring_counts.get_or_insert(bell, 0) += 1
 
   count = strike_count(bell)
@@ -61,15 +63,21 @@ pub action ring_bell(bell: Bell) {
 }
 
 // Plays a chord with and without a bell, at one loudness, for when the answer is no secret.
-pub fn compare(chord: Chord, bell: Bell) {
-  play([chord.bells, chord.without(bell)].map(bells => Cue { part: :aside, strike: steady(bells) }))
+pub fn play_with_and_without(chord: Chord, bell: Bell) {
+  play([
+    Cue { part: :with_and_without, strike: at_fixed_loudness(chord.bells) },
+    Cue { part: :with_and_without, strike: at_fixed_loudness(chord.without(bell)) },
+  ])
 }
 
 // Plays the chord as the listener thought it was, and then as it was, at one loudness.
-pub fn compare_gaps(answer: Answer) {
+pub fn play_mistake(answer: Answer) {
   play([
-    Cue { part: :without_guess, strike: steady(answer.round.chord.without(answer.guess)) },
-    Cue { part: :without_missing, strike: steady(answer.round.second_chord()) },
+    Cue {
+      part: :without_guess,
+      strike: at_fixed_loudness(answer.round.chord.without(answer.guess)),
+    },
+    Cue { part: :without_missing, strike: at_fixed_loudness(answer.round.second_chord()) },
   ])
 }
 

@@ -2,7 +2,7 @@ import ./misses { some_rounds }
 
 data Step { chord: u8, is_practice: Bool, is_right: Bool }
 
-// The ticket's words, on chords that are just numbers.
+// README.md's rules for the list and the record, on chords that are just numbers.
 data Model { order: List<Int> = [], finds: Map<Int, Int> = Map(), marks: List<Bool> = [] }
 
 fn Model.apply(edit self, chord: Int, step: Step) {

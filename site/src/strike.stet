@@ -34,4 +34,6 @@ pub proof fn loudness_is_no_clue(round: Round, other: Round, roll: Roll) {
 }
 
 // For when there's nothing to hide, as with one bell alone.
-pub fn steady(bells: [Bell]) -> Strike { Strike { bells, softening: most_softening / 2 } }
+pub fn at_fixed_loudness(bells: [Bell]) -> Strike {
+  Strike { bells, softening: most_softening / 2 }
+}

@@ -8,9 +8,9 @@ pub const ring_time = 1900ms
 
 const sample_count = sample_rate * ring_time.ms() / 1000
 
-// The clapper takes a moment to set the bell going, and at the end the ringer damps it.
+// The clapper takes a moment to set the bell going, and the end of its ring tapers to silence.
 const attack_seconds = 0.003
-const damping_seconds = 0.4
+const release_seconds = 0.4
 
 // The root mean square of a strike at full loudness. It leaves room for the peak at the start.
 const full_level = 0.09
@@ -47,6 +47,6 @@ fn add_tone(edit wave: [F64], bell: Bell, tone: Tone) {
 
 fn envelope(i: Int) -> F64 {
   attack = min(F64(i) / F64(sample_rate) / attack_seconds, 1.0)
-  damping = min(F64(sample_count - i) / F64(sample_rate) / damping_seconds, 1.0)
-  attack * damping * damping
+  release = min(F64(sample_count - i) / F64(sample_rate) / release_seconds, 1.0)
+  attack * release * release
 }

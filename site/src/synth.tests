@@ -53,7 +53,7 @@ test "every bell's sound has the tones of its picture, at their pitches and heig
     semitones = F64(tone_step(bell, tone) - note_step(bell)) / 4.0
     expect semitones.is_near(12.0 * tone.ratio.log2(), 0.125)
 
-    // The note rings longest, so the damping takes a little more from it than from the others.
+    // The note rings longest, so the release takes a little more from it than from the others.
     drawn = F64(height(bell, tone_step(bell, tone))) / F64(height(bell, note_step(bell)))
     expect ((shares[i] / shares[0]).sqrt() / drawn).is_near(1.0, 0.035)
   }
