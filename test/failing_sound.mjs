@@ -5,19 +5,13 @@ import assert from "node:assert/strict";
 import { withSite } from "./support/chromium.mjs";
 
 // This runs in the page, and adds `playWithFault`. It runs the clock ten times as fast.
-function prepare() {
+function prepare({ bells, chooseFirstLevel, press }) {
   const { setTimeout } = window, now = performance.now.bind(performance);
   window.setTimeout = (run, delay = 0) => setTimeout(run, delay / 10);
   performance.now = () => 10 * now();
 
   const pause = () => new Promise(resolve => setTimeout(resolve, 10));
   const shows = text => document.body.innerText.includes(text);
-
-  async function press(label) {
-    const buttons = [...document.querySelectorAll("button")];
-    buttons.find(it => (it.ariaLabel ?? it.textContent).includes(label)).click();
-    await pause();
-  }
 
   async function waitFor(text) {
     for (let tries = 0; !shows(text); tries++) {
@@ -43,6 +37,13 @@ function prepare() {
     return promise;
   }
 
+  async function leaveOnceAnswered() {
+    await waitFor("Next chord");
+    await press("Start over");
+    await press("Leave");
+    await waitFor("Start the rehearsal");
+  }
+
   window.playWithFault = async (path, successes, notice) => {
     await Promise.all([breakOnce(path, successes), press("Start the rehearsal")]);
     if (notice) await waitFor(notice);
@@ -51,12 +52,9 @@ function prepare() {
     if (shows("Start the rehearsal")) await press("Start the rehearsal");
 
     await waitFor("Which bell was missing?");
-    await press("Ring ");
-    await press("was missing");
-    await waitFor("Next chord");
-    await press("Start over");
-    await press("Leave");
-    await waitFor("Start the rehearsal");
+    await press(`Ring ${bells()[0]}`);
+    await press(`${bells()[0]} was missing`);
+    await leaveOnceAnswered();
   };
 
   // Breaks the ring that follows an answer. Returns how many answers were saved for that round.
@@ -65,22 +63,18 @@ function prepare() {
     const before = count();
 
     // The first level's record is nearly full by now, and a full one wouldn't grow.
-    const select = document.querySelector("select");
-    select.value = "shaded";
-    for (const type of ["input", "change"]) select.dispatchEvent(new Event(type, { bubbles: true }));
+    chooseFirstLevel("shaded");
     await press("Start the rehearsal");
     await waitFor("Which bell was missing?");
 
     // With every bell rung, the missing one has something to damp, whichever it is.
-    for (const ringer of document.querySelectorAll(".ringer")) await press(ringer.ariaLabel);
-    await Promise.all([breakOnce(path, 0), press("was missing")]);
+    for (const bell of bells()) await press(`Ring ${bell}`);
+    const answerLabel = `${bells().at(-1)} was missing`;
+    await Promise.all([breakOnce(path, 0), press(answerLabel)]);
 
     // The panic undoes the answer, so it's given again.
-    if (!shows("Next chord")) await press("was missing");
-    await waitFor("Next chord");
-    await press("Start over");
-    await press("Leave");
-    await waitFor("Start the rehearsal");
+    if (!shows("Next chord")) await press(answerLabel);
+    await leaveOnceAnswered();
     return count() - before;
   };
 }

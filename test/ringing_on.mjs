@@ -5,37 +5,17 @@ import assert from "node:assert/strict";
 import { withSite } from "./support/chromium.mjs";
 
 // This runs in the page. It sends the sound to a tape, and runs that and the timers by one clock.
-function prepare() {
+function prepare({ fakeClock, press }) {
   const perMs = 44.1, sceneMs = 4500, fadeMs = 30;
   const samples = ms => Math.round(ms * perMs);
 
-  let now = 0, timerCount = 0;
-  const timers = new Map();
-  performance.now = () => now;
-  window.clearTimeout = id => timers.delete(id);
-  window.setTimeout = (run, delay = 0) => {
-    timers.set(++timerCount, { run, due: now + delay });
-    return timerCount;
-  };
-
+  const clock = fakeClock();
   const tape = new OfflineAudioContext(1, samples(25 * sceneMs), samples(1000));
-  Object.defineProperties(tape, { currentTime: { get: () => now / 1000 }, state: { value: "running" } });
+  Object.defineProperties(tape, {
+    currentTime: { get: () => clock.now() / 1000 },
+    state: { value: "running" },
+  });
   window.AudioContext = function () { return tape; };
-
-  const settle = async () => { for (let turn = 0; turn < 20; turn++) await null; };
-
-  async function waitUntil(end) {
-    for (;;) {
-      const [id, timer] = [...timers].sort((a, b) => a[1].due - b[1].due)[0] ?? [];
-      if (!timer || timer.due > end) break;
-      timers.delete(id);
-      now = timer.due;
-      timer.run();
-      await settle();
-    }
-
-    now = end;
-  }
 
   // Swings go by the real clock, so they're paused, or one could end on a slow machine.
   function swings() {
@@ -45,24 +25,24 @@ function prepare() {
   }
 
   // Returns the labels of the ringers whose swings began with this press.
-  async function press(label) {
-    const before = swings(), buttons = [...document.querySelectorAll("button")];
-    buttons.find(it => (it.ariaLabel ?? it.textContent).includes(label)).click();
-    await settle();
+  async function swungBy(label) {
+    const before = swings();
+    await press(label);
     const begun = swings().filter(swing => !before.includes(swing));
     return begun.map(swing => swing.effect.target.closest(".ringer").ariaLabel);
   }
 
   // Presses each button at its time, and returns when the scene began.
   window.playScene = async presses => {
-    const began = now;
+    const began = clock.now();
+    const waitUntil = ms => clock.wait(began + ms - clock.now());
     for (const [at, label] of Object.entries(presses)) {
-      await waitUntil(began + Number(at));
-      const swung = (await press(label)).join();
+      await waitUntil(Number(at));
+      const swung = (await swungBy(label)).join();
       if (label.startsWith("Ring") && swung !== label) throw new Error(`${label} swung [${swung}]`);
     }
 
-    await waitUntil(began + sceneMs);
+    await waitUntil(sceneMs);
     return began;
   };
 
@@ -116,23 +96,23 @@ await withSite({ prepare, seconds: 120 }, async ({ run }) => {
     [["C4", 0], ["E5", 1000], ["G5", 1500], ["B5", 2000]],
   );
 
-  // These come faster than a bell can be damped. A name with a comma is a row of the ranking.
+  // These come faster than a bell can be damped. Two of them are rows of the ranking.
   await scene(
-    { 0: "Ring C4", 10: "C4,", 20: "E5,", 30: "Ring G5", 40: "Ring B5" },
+    { 0: "Ring C4", 10: "C4, 48% covered", 20: "E5, 40% covered", 30: "Ring G5", 40: "Ring B5" },
     [["C4", 0, 10], ["C4", 10, 40], ["E5", 20], ["G5", 30], ["B5", 40]],
   );
 
-  await play({ 0: "Practice missed chords" });
+  await play({ 0: "Practice missed chords (1)" });
   await recordSolos("F4", "C6");
   const bothStop = [["F4", 0, 600], ["C6", 300, 600]];
   await scene({ 0: "Ring F4", 300: "Ring C6", 600: "Start over" }, bothStop);
 
-  await play({ 0: "Practice missed chords" });
-  await play({ 0: "Ring E♭5", 500: "was missing" });
-  await scene({ 0: "F4,", 300: "C6,", 600: "See how you did" }, bothStop);
+  await play({ 0: "Practice missed chords (1)" });
+  await play({ 0: "Ring E♭5", 500: "E♭5 was missing" });
+  await scene({ 0: "F4, 47% covered", 300: "C6, 49% covered", 600: "See how you did" }, bothStop);
 
   await play({ 0: "Review chord 1" });
-  await scene({ 0: "F4,", 300: "C6,", 600: "Close" }, bothStop);
+  await scene({ 0: "F4, 47% covered", 300: "C6, 49% covered", 600: "Close" }, bothStop);
 
   for (const { presses, rings, began } of scenes) {
     const { peak, error } = await call("compareScene", began, rings, solos);

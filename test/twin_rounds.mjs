@@ -7,8 +7,9 @@ import { withSite } from "./support/chromium.mjs";
 
 // This runs in the page, and adds `findTwins`. It takes away the sound and takes over the clock, so
 // that a round is over in a moment, and it makes the random numbers the same on each run.
-function prepare() {
+function prepare({ all, bells, chooseFirstLevel, fakeClock, press, settle }) {
   delete window.AudioContext;
+  const clock = fakeClock();
 
   let seed = 1;
   crypto.getRandomValues = words => {
@@ -21,18 +22,6 @@ function prepare() {
     return words;
   };
 
-  let now = 0, timerCount = 0;
-  const timers = new Map();
-  performance.now = () => now;
-  window.clearTimeout = window.cancelAnimationFrame = id => timers.delete(id);
-  window.requestAnimationFrame = run => setTimeout(() => run(now), 16);
-  window.setTimeout = (run, delay = 0) => {
-    timers.set(++timerCount, { run, due: now + delay });
-    return timerCount;
-  };
-
-  const all = selector => [...document.querySelectorAll(selector)];
-  const bells = () => all(".ringer .name").map(name => name.textContent);
   const notes = ["C", "C♯", "D", "E♭", "E", "F", "F♯", "G", "A♭", "A", "B♭", "B"];
   const pitchOf = name => notes.indexOf(name.slice(0, -1)) + 12 * (Number(name.at(-1)) + 1);
 
@@ -41,56 +30,45 @@ function prepare() {
 
   // What the page has shown and kept since the round began, after each press and each timer.
   let moments = [], began = 0;
-  async function look() {
-    for (let turn = 0; turn < 20; turn++) await null;
+  function look() {
     const focus = all("*").indexOf(document.activeElement);
     const stored = JSON.stringify([location.href, localStorage, sessionStorage]);
     const kept = firstMiss ? stored.replace(firstMiss, "the first chord") : stored;
-    moments.push(`${now - began} ms, focus ${focus}, ${kept} ${document.documentElement.outerHTML}`);
+    const time = clock.now() - began;
+    moments.push(`${time} ms, focus ${focus}, ${kept} ${document.documentElement.outerHTML}`);
   }
 
-  async function wait(ms) {
-    const end = now + ms;
-    for (;;) {
-      const [id, timer] = [...timers].sort((a, b) => a[1].due - b[1].due)[0] ?? [];
-      if (!timer || timer.due > end) break;
-      timers.delete(id);
-      now = timer.due;
-      timer.run();
-      await look();
-    }
-
-    now = end;
-  }
-
-  async function press(label, ms = 0) {
-    all("button").find(it => (it.ariaLabel ?? it.textContent.trim()) === label).click();
-    await look();
-    await wait(ms);
+  async function pressAndWatch(label, ms = 0) {
+    await press(label);
+    look();
+    await clock.wait(ms, look);
   }
 
   async function beginRound(label) {
-    [moments, began] = [[], now];
-    await press(label, 5000);
+    [moments, began] = [[], clock.now()];
+    await pressAndWatch(label, 5000);
   }
 
   // Answers with the highest bell, and returns the one that was missing.
   async function answer() {
-    await press(`Ring ${bells().at(-1)}`);
-    await press(`${bells().at(-1)} was missing`, 1000);
+    await pressAndWatch(`Ring ${bells().at(-1)}`);
+    await pressAndWatch(`${bells().at(-1)} was missing`, 1000);
     return document.querySelector(".ringer:has(.wilfred) .name").textContent;
   }
 
   async function tryEverything() {
-    for (const replay of ["Hear both", "First chord", "Second chord"]) await press(replay, 5000);
-    await press("How it works");
-    await press("Close");
-    for (const bell of bells()) {
-      await press(`Ring ${bell}`, 2500);
-      await press("Second chord", 500);
+    for (const replay of ["Hear both", "First chord", "Second chord"]) {
+      await pressAndWatch(replay, 5000);
     }
 
-    await press("Hear both", 5000);
+    await pressAndWatch("How it works");
+    await pressAndWatch("Close");
+    for (const bell of bells()) {
+      await pressAndWatch(`Ring ${bell}`, 2500);
+      await pressAndWatch("Second chord", 500);
+    }
+
+    await pressAndWatch("Hear both", 5000);
     return [...moments];
   }
 
@@ -98,20 +76,19 @@ function prepare() {
   async function save(notebook) {
     localStorage.notebook = JSON.stringify(notebook);
     dispatchEvent(new StorageEvent("storage", { key: "notebook", storageArea: localStorage }));
-    await look();
+    await settle();
+    look();
   }
 
   async function startRehearsal(level) {
     await save({});
-    const select = document.querySelector("select");
-    select.value = level;
-    for (const type of ["input", "change"]) select.dispatchEvent(new Event(type, { bubbles: true }));
+    chooseFirstLevel(level);
     await beginRound("Start the rehearsal");
   }
 
   async function leave() {
-    await press("Start over", 500);
-    if (document.querySelector("dialog[open]")) await press("Leave", 500);
+    await pressAndWatch("Start over", 500);
+    if (document.querySelector("dialog[open]")) await pressAndWatch("Leave", 500);
   }
 
   // The documents are large, so this keeps just the first tag at which two rounds part.

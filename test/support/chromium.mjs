@@ -7,6 +7,7 @@ import http from "node:http";
 import os from "node:os";
 import path from "node:path";
 import { setTimeout as sleep } from "node:timers/promises";
+import { pageTools } from "./page_tools.mjs";
 
 const types = { ".html": "text/html", ".js": "text/javascript", ".svg": "image/svg+xml" };
 
@@ -34,8 +35,9 @@ function connect(browser) {
   });
 }
 
-// Opens a tab that runs `prepare` before the site's own code. Returns a function that works out an
-// expression there, one that waits for a condition, and one that sends it a DevTools command.
+// Opens a tab that calls `prepare` with the page tools, before the site's own code runs. Returns a
+// function that works out an expression there, one that waits for a condition, and one that sends
+// it a DevTools command.
 async function openTab(send, address, prepare) {
   const { targetId } = await send("Target.createTarget", { url: "about:blank" });
   const { sessionId } = await send("Target.attachToTarget", { targetId, flatten: true });
@@ -49,7 +51,7 @@ async function openTab(send, address, prepare) {
   const until = async condition => { while (!(await run(condition))) await sleep(50); };
 
   await tab("Page.enable");
-  await tab("Page.addScriptToEvaluateOnNewDocument", { source: `(${prepare})()` });
+  await tab("Page.addScriptToEvaluateOnNewDocument", { source: `(${prepare})((${pageTools})())` });
   await tab("Page.navigate", { url: address });
   await until(`document.querySelector(".words h2") !== null`);
   return { run, until, send: tab };
