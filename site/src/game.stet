@@ -172,6 +172,10 @@ fn present_round() {
 }
 
 // Each playing has loudnesses of its own.
-fn new_hearing(round: Round) -> Hearing { hearing(round, Random.below(dynamics_count)) }
+fn new_hearing(round: Round) -> Hearing {
+  claim result.first.bells == round.chord.bells and result.second.bells == round.second_chord()
+
+  hearing(round, Random.below(dynamics_count))
+}
 
 fn new_seed() -> Int { Random.below(1 << 48) }

@@ -88,6 +88,12 @@ pub fn stop() {
 }
 
 fn both_cues(hearing: Hearing) -> List<Cue> {
+  claim result.size == 2
+  claim every each_cue in result {
+    (each_cue.part == :first_chord and each_cue.strike == hearing.first)
+      or (each_cue.part == :second_chord and each_cue.strike == hearing.second)
+  }
+
   [
     Cue { part: :first_chord, strike: hearing.first },
     Cue { part: :second_chord, strike: hearing.second },
